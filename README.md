@@ -1,0 +1,3 @@
+# whylate
+
+Profiles the startup of a set of services on Linux, to show why their screen appears late.
