@@ -1,0 +1,60 @@
+// A startup time, divided into categories.
+
+pub type Micros = Int where it >= 0
+
+// The total isn't stored, so it can't disagree with the categories.
+pub data Breakdown {
+  computing: Micros = 0,
+  queueing: Micros = 0,
+  storage: Micros = 0,
+  sleep: Micros = 0,
+  unexplained: Micros = 0,
+}
+
+// What the categories add up to, in exact arithmetic.
+pub spec fn added_up(time: Breakdown) -> Int {
+  time.computing + time.queueing + time.storage + time.sleep + time.unexplained
+}
+
+pub fn Breakdown.total(self) -> Micros {
+  claim result == added_up(self)
+
+  @computing + @queueing + @storage + @sleep + @unexplained
+}
+
+// Divides the total, rounding down. Rounding each category alone would lose up to four units, so
+// this rounds the boundaries between them instead.
+pub fn Breakdown.divided_by(self, divisor: Int) -> Breakdown {
+  require divisor > 0
+  claim added_up(result) == added_up(self) / divisor
+
+  computing_ends = @computing / divisor
+  queueing_ends = (@computing + @queueing) / divisor
+  storage_ends = (@computing + @queueing + @storage) / divisor
+  sleep_ends = (@computing + @queueing + @storage + @sleep) / divisor
+  Breakdown {
+    computing: computing_ends,
+    queueing: queueing_ends - computing_ends,
+    storage: storage_ends - queueing_ends,
+    sleep: sleep_ends - storage_ends,
+    unexplained: @total() / divisor - sleep_ends,
+  }
+}
+
+pub fn mean(breakdowns: [Breakdown]) -> Breakdown {
+  require breakdowns.size > 0
+  claim added_up(result) == breakdowns.sum(each => added_up(each)) / breakdowns.size
+
+  var sum = Breakdown {}
+  for at, each in breakdowns {
+    invariant added_up(sum) == breakdowns[..at].sum(earlier => added_up(earlier))
+
+    sum.computing += each.computing
+    sum.queueing += each.queueing
+    sum.storage += each.storage
+    sum.sleep += each.sleep
+    sum.unexplained += each.unexplained
+  }
+
+  sum.divided_by(breakdowns.size)
+}
