@@ -1,0 +1,105 @@
+// When each service became ready in one start, and which of them decided the screen's time.
+// Services are known here only by number.
+import ./breakdown { Micros }
+
+// `needs` lists each service's prerequisites. They have lower numbers, so there's no cycle.
+pub data Prerequisites { needs: List<List<Size>>, screen: Size }
+  where screen < needs.size,
+    every service in 0..needs.size {
+      every need in needs[service] { need < service }
+    }
+
+pub type Timeline {
+  graph: Prerequisites,
+  startups: List<Micros>,
+  pub readonly ready_at: List<Micros>,
+}
+  claim @startups.size == @graph.needs.size and @ready_at.size == @graph.needs.size
+  claim every service in 0..@ready_at.size {
+    is_release_time(@ready_at[service] - @startups[service], @graph.needs[service], @ready_at)
+  }
+
+// A service is released when the last of its prerequisites is ready, or at 0 if it has none.
+spec fn is_release_time(time: Int, needs: [Size], ready_at: [Micros]) -> Bool {
+  (every need in needs { need < ready_at.size and ready_at[need] <= time })
+    and if needs.size == 0 {
+      time == 0
+    } else {
+      any need in needs { ready_at[need] == time }
+    }
+}
+
+pub fn Timeline.new(graph: Prerequisites, startups: [Micros]) -> Timeline {
+  require startups.size == graph.needs.size
+  claim result.graph == graph and result.startups == startups
+
+  Timeline { graph, startups, ready_at: ready_times(graph, startups) }
+}
+
+fn ready_times(graph: Prerequisites, startups: [Micros]) -> List<Micros> {
+  require startups.size == graph.needs.size
+  claim result.size == startups.size
+  claim every service in 0..result.size {
+    is_release_time(result[service] - startups[service], graph.needs[service], result)
+  }
+
+  var ready_at = List<Micros>()
+  for service, startup in startups {
+    invariant ready_at.size == service
+    invariant every done in 0..service {
+      is_release_time(ready_at[done] - startups[done], graph.needs[done], ready_at)
+    }
+
+    released_at = if last_ready(graph.needs[service], ready_at) is some(need) {
+      ready_at[need]
+    } else {
+      0
+    }
+
+    ready_at.push(released_at + startup)
+  }
+
+  ready_at
+}
+
+fn last_ready(needs: [Size], ready_at: [Micros]) -> Size? { needs.max_by(need => ready_at[need]) }
+
+// A deciding chain leads from a service with no prerequisites to the screen. Each link is a
+// prerequisite of the next, and none of that one's other prerequisites was ready later. A start has
+// several such chains if there's a tie.
+spec fn Timeline.is_deciding_chain(self, chain: [Size]) -> Bool {
+  @leads_to_screen(chain) and @graph.needs[chain[0]].size == 0
+}
+
+spec fn Timeline.leads_to_screen(self, chain: [Size]) -> Bool {
+  chain.size > 0
+    and chain[chain.size - 1] == @graph.screen
+    and (every service in chain { service < @ready_at.size })
+    and every at in 1..chain.size { @held_up(chain[at - 1], chain[at]) }
+}
+
+spec fn Timeline.held_up(self, earlier: Size, later: Size) -> Bool {
+  later < @graph.needs.size
+    and @graph.needs[later].has(earlier)
+    and every other in @graph.needs[later] { @ready_at[other] <= @ready_at[earlier] }
+}
+
+pub fn Timeline.screen_ready_at(self) -> Micros { @ready_at[@graph.screen] }
+
+pub fn Timeline.deciding_chain(self) -> List<Size> {
+  claim @is_deciding_chain(result)
+
+  // The chain accounts for all of the wait for the screen.
+  claim result.sum(service => @startups[service]) == @ready_at[@graph.screen]
+
+  var chain: List<Size> = [@graph.screen]
+  while last_ready(@graph.needs[chain[0]], @ready_at) is some(need) {
+    invariant @leads_to_screen(chain)
+    invariant chain.sum(service => @startups[service])
+      == @ready_at[@graph.screen] - (@ready_at[chain[0]] - @startups[chain[0]])
+
+    chain.insert(0, need)
+  }
+
+  chain
+}
