@@ -103,3 +103,36 @@ pub fn Timeline.deciding_chain(self) -> List<Size> {
 
   chain
 }
+
+// How much earlier the screen would be ready if this service took no time, and all the others took
+// as long as they did.
+pub fn Timeline.direct_saving(self, service: Size) -> Micros {
+  require service < @ready_at.size
+
+  // One deciding chain that avoids the service is enough to rule out a saving. There's always a
+  // deciding chain, so this covers a service that's outside all of them.
+  claim every chain: List<Size> {
+    if @is_deciding_chain(chain) and not chain.has(service) { result == 0 }
+  }
+
+  var startups = copy @startups
+  startups[service] = 0
+  faster = Timeline(@graph, startups)
+  prove every chain: List<Size> {
+    if @is_deciding_chain(chain) and not chain.has(service) {
+      faster.ready_at[@graph.screen] >= @ready_at[@graph.screen]
+    }
+  } by {
+    untouched_chain_is_no_earlier(self, faster, chain, chain.size - 1)
+  }
+
+  @screen_ready_at() - faster.screen_ready_at()
+}
+
+proof fn untouched_chain_is_no_earlier(before: Timeline, after: Timeline, chain: [Size], at: Int) {
+  require after.graph == before.graph, before.is_deciding_chain(chain), 0 <= at < chain.size
+  require every service in chain { after.startups[service] == before.startups[service] }
+  claim after.ready_at[chain[at]] >= before.ready_at[chain[at]]
+
+  if at > 0 { untouched_chain_is_no_earlier(before, after, chain, at - 1) }
+}

@@ -53,3 +53,28 @@ test "the chain is a longest path to the screen" (drawn: Drawn) {
   expect chain.sum(service => timeline.startups[service]) == longest
   expect timeline.screen_ready_at() == longest
 }
+
+fn Timeline.savings(self) -> List<Int> {
+  List.filled_by(@ready_at.size, service => @direct_saving(service))
+}
+
+test "a saving stops where another chain takes over" {
+  expect diamond([1, 5, 9, 2, 99]).savings() == [1, 0, 4, 2, 0]
+}
+
+test "neither of two tied services saves anything alone" {
+  expect diamond([1, 5, 5, 2, 0]).savings() == [1, 0, 0, 2, 0]
+}
+
+test "a saving is what the longest path loses" (drawn: Drawn) {
+  timeline = drawn.timeline()
+  for service, saving in timeline.savings() {
+    expect saving == timeline.screen_ready_at() - timeline.screen_time_if(service, takes: 0)
+  }
+}
+
+fn Timeline.screen_time_if(self, service: Size, takes: Micros) -> Int {
+  var startups = copy @startups
+  startups[service] = takes
+  longest_path(@graph, startups)
+}
