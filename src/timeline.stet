@@ -136,3 +136,98 @@ proof fn untouched_chain_is_no_earlier(before: Timeline, after: Timeline, chain:
 
   if at > 0 { untouched_chain_is_no_earlier(before, after, chain, at - 1) }
 }
+
+// How much longer each service could take, alone, without delaying the screen. That's none for a
+// service that the screen doesn't need.
+pub fn Timeline.slacks(self) -> List<Micros?> {
+  claim @are_safe_slacks(result)
+
+  var slacks: List<Micros?> = List.filled(@ready_at.size, none)
+  slacks[@graph.screen] = 0
+  for service in reverse 0..slacks.size {
+    invariant slacks.size == @ready_at.size and slacks[@graph.screen] == 0
+    invariant every done in service..slacks.size {
+      every need in @graph.needs[done] { @leaves_time(slacks, need, done) }
+    }
+
+    slack = slacks[service] else continue
+    latest_release = @ready_at[service] - @startups[service] + slack
+    for at, need in @graph.needs[service] {
+      invariant slacks.size == @ready_at.size and slacks[@graph.screen] == 0
+      invariant slacks[service] == slack
+      invariant every done in service + 1..slacks.size {
+        every earlier in @graph.needs[done] { @leaves_time(slacks, earlier, done) }
+      }
+
+      invariant every earlier in @graph.needs[service][..at] {
+        @leaves_time(slacks, earlier, service)
+      }
+
+      room = latest_release - @ready_at[need]
+      slacks[need] = min(room, slacks[need] else room)
+    }
+  }
+
+  slacks
+}
+
+spec fn Timeline.are_safe_slacks(self, slacks: [Micros?]) -> Bool {
+  slacks.size == @ready_at.size and slacks[@graph.screen] == 0 and every service in 0..slacks.size {
+    every need in @graph.needs[service] { @leaves_time(slacks, need, service) }
+  }
+}
+
+// Whether `need` can use all of its slack without `service` overrunning its own.
+spec fn Timeline.leaves_time(self, slacks: [Micros?], need: Size, service: Size) -> Bool {
+  slack = slacks[service] else return true
+  slacks[need] is some(used)
+    and @ready_at[need] + used + @startups[service] <= @ready_at[service] + slack
+}
+
+pub proof fn slack_never_delays_the_screen(before: Timeline, after: Timeline, late: Size) {
+  require is_late_within_slack(before, after, late, before.slacks())
+  claim after.screen_ready_at() <= before.screen_ready_at()
+
+  lateness_stays_within_slack(before, after, late, before.slacks(), before.ready_at.size)
+}
+
+// Whether two starts differ only in that `late` may take longer, by no more than its slack.
+spec fn is_late_within_slack(
+  before: Timeline,
+  after: Timeline,
+  late: Size,
+  slacks: [Micros?],
+) -> Bool {
+  after.graph == before.graph
+    and late < before.ready_at.size
+    and slacks.size == before.ready_at.size
+    and (every other in 0..before.ready_at.size {
+      other == late or after.startups[other] == before.startups[other]
+    })
+    and if slacks[late] is some(slack) {
+      after.startups[late] <= before.startups[late] + slack
+    } else {
+      true
+    }
+}
+
+proof fn lateness_stays_within_slack(
+  before: Timeline,
+  after: Timeline,
+  late: Size,
+  slacks: [Micros?],
+  count: Size,
+) {
+  require before.are_safe_slacks(slacks), is_late_within_slack(before, after, late, slacks)
+  require count <= slacks.size
+  claim every service in 0..min(count, late) { after.ready_at[service] <= before.ready_at[service] }
+  claim every service in 0..count {
+    if slacks[service] is some(slack) {
+      after.ready_at[service] <= before.ready_at[service] + slack
+    }
+  }
+
+  if count > 0 {
+    lateness_stays_within_slack(before, after, late, slacks, count - 1)
+  }
+}

@@ -78,3 +78,21 @@ fn Timeline.screen_time_if(self, service: Size, takes: Micros) -> Int {
   startups[service] = takes
   longest_path(@graph, startups)
 }
+
+test "a service that the screen doesn't need has no limit to its slack" {
+  expect diamond([1, 5, 9, 2, 99]).slacks() == [0, 4, 0, 0, none]
+}
+
+test "a service can use all of its slack, and no more" (drawn: Drawn) {
+  timeline = drawn.timeline()
+  on_time = timeline.screen_ready_at()
+  for service, slack in timeline.slacks() {
+    if slack is some(spare) {
+      longest = timeline.startups[service] + spare
+      expect timeline.screen_time_if(service, takes: longest) == on_time
+      expect timeline.screen_time_if(service, takes: longest + 1) == on_time + 1
+    } else {
+      expect timeline.screen_time_if(service, takes: 1000) == on_time
+    }
+  }
+}
