@@ -1,0 +1,20 @@
+// Helpers for tests that launch fake services.
+import system { FakeDisk }
+
+// The files in /proc for the first few fake processes. Each has computed for 3 ms and queued for
+// 2 ms, and is asleep.
+pub fn proc_files() -> List<(Text, Text)> {
+  var files = List<(Text, Text)>()
+  for pid in 4_000_000..4_000_020 {
+    files.push(("/proc/{pid}/task/{pid}/stat", "{pid} (service) S 1"))
+    files.push(("/proc/{pid}/task/{pid}/schedstat", "3000000 2000000 1"))
+  }
+
+  files
+}
+
+pub fn disk_with_proc() -> FakeDisk {
+  var disk = FakeDisk.new()
+  for (path, contents) in proc_files() { disk.files[path] = contents.bytes }
+  disk
+}

@@ -1,0 +1,137 @@
+// One service's process, from its launch until it's stopped.
+import exec
+import system
+import tasks
+import ./breakdown { Breakdown }
+import ./output { Output }
+import ./plan { ReadySignal, Service }
+import ./recorder { Recorder }
+import ./threads
+
+// How long a process has to clean up, between SIGTERM and SIGKILL.
+pub const grace = 2s
+
+// How long to go on reading after an exit, for a ready signal that was sent just before it.
+const read_after_exit = 100ms
+
+pub data Timing { interval: Duration, timeout: Duration }
+
+pub data Ready { at: MonotonicTime, startup: Breakdown }
+
+pub data NotReady { service: Text, reason: Reason, last_words: Text = "" }
+
+pub type Reason =
+  | not_a_program
+  | not_launched(system.FsError)
+  | not_sampled(threads.SampleError)
+  | exited(Int)
+  | killed(Int)
+  | timed_out(Duration)
+  | interrupted
+
+pub Reason is Shown {
+  fn text(self) -> LogLine {
+    match self {
+      :not_a_program => "couldn't be launched: its command isn't a program"
+      :not_launched(cause) => "couldn't be launched: {cause}"
+      :not_sampled(cause) => "couldn't be sampled: {cause}"
+      :exited(code) => "exited with code {code} before it was ready"
+      :killed(signal) => "was killed by signal {signal} before it was ready"
+      :timed_out(limit) => "wasn't ready within {limit}"
+      :interrupted => "was interrupted"
+    }
+  }
+}
+
+pub type ServiceProcess {
+  name: Text,
+  signal: ReadySignal,
+  child: exec.Child,
+  output: Output,
+  launched_at: MonotonicTime,
+}
+
+pub fn launch(service: Service) -> ServiceProcess {
+  // With `group: :tree`, a helper would reap the process before its last sample could be taken.
+  options = exec.Start { output: :pipe, error: :same_as_output, group: :new_group }
+  launched_at = Clock.monotonic()
+  child = match exec.start(exec.any_program(service.command[0], service.command[1..]), options) {
+    :started(started) => started
+    :not_runnable => fail NotReady { service: service.name, reason: :not_a_program }
+    :failed(cause) => fail NotReady { service: service.name, reason: :not_launched(cause) }
+  }
+
+  pipe = Exec.stream(child, :output) else panic("the output is a pipe")
+  ServiceProcess {
+    name: service.name,
+    signal: service.ready,
+    child,
+    output: Output(pipe),
+    launched_at,
+  }
+}
+
+// Samples the main thread until the ready signal. The startup is counted from `released_at`, when
+// the service's last prerequisite was ready.
+pub fn ServiceProcess.profile(edit self, released_at: MonotonicTime, timing: Timing) -> Ready {
+  // This keeps the process in /proc after it exits.
+  Exec.defer_reaping(@child, true)
+  var recording = Recorder(timing.interval.micros())
+  loop {
+    is_ready = @becomes_ready(timing.interval)
+    if tasks.is_canceled() { fail @not_ready(:interrupted) }
+    now = Clock.monotonic()
+    age = now - @launched_at
+    sample = threads.sample(Exec.pid(@child)) catch e { fail @not_ready(:not_sampled(e)) }
+    if is_ready {
+      startup = recording.finish(age.micros(), sample, (now - released_at).micros())
+      return Ready { at: now, startup }
+    }
+
+    if age >= timing.timeout { fail @not_ready(:timed_out(timing.timeout)) }
+    recording.add(age.micros(), sample)
+  }
+}
+
+// Returns as soon as the service is ready. Fails if its process has ended without being ready.
+fn ServiceProcess.becomes_ready(edit self, limit: Duration) -> Bool {
+  child = @child.id()
+  (has_announced, ending) = tasks.limit_waits(limit, () => {
+    tasks.race(() => @hears_announcement(), () => exec.wait_for_end(child))
+  })
+
+  if has_announced { return true }
+
+  reason: Reason = match ending {
+    :timed_out => return false
+    :exited(0) if @signal is :exit => return true
+    :exited(code) => :exited(code)
+    :killed(signal) => :killed(signal)
+    :gone => panic("the process isn't reaped until it's stopped")
+  }
+
+  if tasks.limit_waits(read_after_exit, () => @hears_announcement()) { return true }
+  fail @not_ready(reason)
+}
+
+// Waits for the service to announce that it's ready. Returns false if the wait is cut short.
+fn ServiceProcess.hears_announcement(edit self) -> Bool {
+  match @signal {
+    :exit => @output.read_until(none)
+    :prints(marker) => @output.read_until(marker)
+  }
+}
+
+// Keeps reading from a service that's ready, so that it never blocks, until the task is canceled.
+pub fn ServiceProcess.keep_listening(edit self) {
+  while @hears_announcement() and tasks.yield_now() {}
+}
+
+pub fn ServiceProcess.stop(take self) {
+  Exec.defer_reaping(@child, false)
+  _ = exec.stop(@child, :term, grace)
+}
+
+fn ServiceProcess.not_ready(self, take reason: Reason) -> NotReady {
+  NotReady { service: @name, reason, last_words: @output.last_words() }
+}
