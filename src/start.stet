@@ -1,0 +1,53 @@
+// One start of all the services. Each has a task, which launches it, profiles it and stops it.
+import tasks
+import ./breakdown { Breakdown }
+import ./plan { Plan }
+import ./process { ServiceProcess, Timing }
+
+const progress_made = tasks.Notify.new()
+
+shared port Progress = ReadyTimes { mark_ready, released_at, is_complete }
+
+type ReadyTimes { began_at: MonotonicTime, count: Size, ready_at: Map<Size, MonotonicTime> = Map() }
+
+fn ReadyTimes.mark_ready(edit self, service: Size, at: MonotonicTime) {
+  @ready_at[service] = at
+  progress_made.wake_all()
+}
+
+// When the last of these prerequisites was ready, or none if one of them isn't yet.
+fn ReadyTimes.released_at(self, needs: [Size]) -> MonotonicTime? {
+  var latest = @began_at
+  for need in needs { latest = max(latest, try @ready_at.get(need)) }
+  latest
+}
+
+fn ReadyTimes.is_complete(self) -> Bool { @ready_at.size == @count }
+
+// Returns each service's startup, once all have been ready and have been stopped. If one doesn't
+// become ready, this stops the others and fails.
+pub fn measure(plan: Plan, timing: Timing) -> List<Breakdown> {
+  with Progress = ReadyTimes { began_at: Clock.monotonic(), count: plan.services.size } {
+    tasks.map_index(plan.services.size, service => run_service(plan, service, timing))
+  }
+}
+
+fn run_service(plan: Plan, service: Size, timing: Timing) -> Breakdown {
+  needs = plan.prerequisites.needs[service]
+  :ok(released_at) = progress_made.wait_for_item(() => Progress.released_at(needs))
+    else fail process.NotReady { service: plan.services[service].name, reason: :interrupted }
+
+  var running = process.launch(plan.services[service])
+  ready = running.profile(released_at, timing) catch e {
+    running.stop()
+    fail e
+  }
+
+  Progress.mark_ready(service, ready.at)
+  tasks.cancel_when(
+    () => running.keep_listening(),
+    () => { _ = progress_made.wait_until(() => Progress.is_complete()) },
+  )
+  running.stop()
+  ready.startup
+}

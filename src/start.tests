@@ -1,0 +1,83 @@
+import exec { FakeExec, FakeStreams, Script, Scripts }
+import sim
+import ./fake_machine
+import ./plan { Service }
+import ./timeline { Prerequisites }
+
+with Exec, Scripts = FakeExec.new(),
+  Net = FakeStreams.new(),
+  Fs, Disk, FileInfo, FileControl = fake_machine.disk_with_proc()
+
+const usual_timing = Timing { interval: 10ms, timeout: 1h }
+
+fn daemon(name: Str, startup: Duration) -> Service {
+  Exec.register(name, Script { steps: [:sleep(startup), :stdout("up"), :sleep(24h)] })
+  Service { name, command: [name], ready: :prints("up") }
+}
+
+// The screen needs the bus and the maps, and not the radio.
+fn scooter() -> Plan {
+  Plan {
+    services: [
+      daemon("bus", 25ms),
+      daemon("maps", 65ms),
+      daemon("screen", 15ms),
+      daemon("radio", 95ms),
+    ],
+    prerequisites: Prerequisites { needs: [[], [], [0, 1], [0]], screen: 2 },
+  }
+}
+
+fn launched() -> Text { Exec.calls.map(words => copy words[0]).sorted().join(" ") }
+
+test "a service is launched when its last prerequisite is ready, and all stay up to the end" {
+  sim.set_max_delay(0ms)
+  services = scooter()
+  (startups, _) = tasks.all(
+    () => measure(services, usual_timing),
+    () => {
+      _ = tasks.sleep(24ms)
+      expect launched() == "bus maps"
+      _ = tasks.sleep(40ms)
+      expect launched() == "bus maps radio"
+      _ = tasks.sleep(2ms)
+      expect launched() == "bus maps radio screen"
+      _ = tasks.sleep(50ms)
+      expect Exec.signals.is_empty()
+    },
+  )
+  expect startups.map(startup => startup.total()) == [25_000, 65_000, 15_000, 95_000]
+  expect Exec.signals.count(signal => signal == :term) == 4
+}
+
+test "a failed service stops the others, and what needs it is never launched" {
+  services = scooter()
+  Exec.register("maps", Script { code: 1, steps: [:sleep(80ms)] })
+  expect measure(services, usual_timing) fails process.NotReady {
+    service: "maps",
+    reason: :exited(1),
+    ..,
+  }
+
+  expect launched() == "bus maps radio"
+  expect Exec.signals.count(signal => signal == :term) == 3
+}
+
+test "a service that ignores SIGTERM is killed" {
+  services = scooter()
+  Exec.register("bus", Script { steps: [:stdout("up"), :sleep(24h)], ignores_signals: true })
+  began_at = Clock.monotonic()
+  _ = measure(services, usual_timing)
+  expect Exec.signals.has(:kill)
+  expect process.grace <= Clock.monotonic() - began_at < process.grace + 1s
+}
+
+test "whatever else fails, a prerequisite that's never ready holds back the screen" {
+  services = scooter()
+  Exec.register("maps", Script { steps: [:stdout("loading"), :sleep(24h)] })
+  simulate(() => {
+    expect measure(services, Timing { interval: 100ms, timeout: 1s }) fails process.NotReady { .. }
+  })
+
+  expect not launched().contains("screen")
+}
