@@ -67,7 +67,7 @@ fn last_ready(needs: [Size], ready_at: [Micros]) -> Size? { needs.max_by(need =>
 // A deciding chain leads from a service with no prerequisites to the screen. Each link is a
 // prerequisite of the next, and none of that one's other prerequisites was ready later. A start has
 // several such chains if there's a tie.
-spec fn Timeline.is_deciding_chain(self, chain: [Size]) -> Bool {
+pub spec fn Timeline.is_deciding_chain(self, chain: [Size]) -> Bool {
   @leads_to_screen(chain) and @graph.needs[chain[0]].size == 0
 }
 
