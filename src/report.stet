@@ -1,0 +1,92 @@
+// Lays a summary out for a person to read.
+import unicode
+import ./breakdown { Breakdown, Micros, added_up }
+import ./summary { ServiceSummary, Summary }
+
+// Times are shown in tenths of a millisecond, and are rounded down.
+const micros_per_tenth = 100
+const bar_columns = 40
+
+pub fn render(summary: Summary) -> Text {
+  [headline(summary), chains(summary), categories(summary), savings(summary), bars(summary)].join(
+    "\n"
+  )
+}
+
+fn headline(summary: Summary) -> Text {
+  ready_at = summary.screen_ready_at
+  opening = "{summary.screen} was ready after {format_ms(ready_at.mean)} ms"
+  if summary.starts == 1 { return "{opening}.\n" }
+  range = "{format_ms(ready_at.least)} to {format_ms(ready_at.most)}"
+  "{opening} (the mean of {summary.starts} starts, from {range}).\n"
+}
+
+fn chains(summary: Summary) -> Text {
+  var text = ""
+  for chain in summary.chains {
+    share = "{chain.starts} of {summary.starts.with_noun("start", "starts")}"
+    text += "Deciding chain in {share}: {chain.services.join(" -> ")}\n"
+  }
+
+  text
+}
+
+fn categories(summary: Summary) -> Text {
+  headings: List<Text> = ["startup", "computing", "queueing", "storage", "sleep", "unexplained"]
+  "Where the time went (mean, in ms)\n" + service_table(
+    summary,
+    headings,
+    service => rounded_row(service.mean_startup).map(format_tenths),
+  )
+}
+
+// The startup time and then its categories, in tenths of a millisecond.
+fn rounded_row(startup: Breakdown) -> [Int; 6] {
+  claim result[0] == added_up(startup) / 100
+  claim result[0] == result[1] + result[2] + result[3] + result[4] + result[5]
+
+  shown = startup.divided_by(micros_per_tenth)
+  [shown.total(), shown.computing, shown.queueing, shown.storage, shown.sleep, shown.unexplained]
+}
+
+fn savings(summary: Summary) -> Text {
+  headings: List<Text> = ["on the chain", "least slack", "mean slack", "mean saving"]
+  "Where to save (in ms; a saving is what the screen gains if that service alone takes no time)\n"
+    + service_table(summary, headings, service => [
+      "{service.starts_on_chain} of {summary.starts}",
+      service.slack.map(slack => format_ms(slack.least)) else "not needed",
+      service.slack.map(slack => format_ms(slack.mean)) else "not needed",
+      format_ms(service.direct_saving.mean),
+    ])
+}
+
+fn bars(summary: Summary) -> Text {
+  end = summary.services.map(service => service.ready_at.mean).max() else panic("there's a screen")
+  "Timeline (mean, in ms; # was on a reported chain)\n"
+    + service_table(summary, ["ready at"], service => [
+      format_ms(service.ready_at.mean),
+      bar(service, end),
+    ])
+}
+
+// The bar covers each column that the startup touches, on a scale from 0 to `end`.
+fn bar(service: ServiceSummary, end: Micros) -> Text {
+  first = (service.ready_at.mean - service.mean_startup.total()) * bar_columns / (end + 1)
+  last = service.ready_at.mean * bar_columns / (end + 1)
+  mark = if service.starts_on_chain > 0 { "#" } else { "-" }
+  "|{mark.repeat(last - first + 1).pad_start(last + 1).pad_end(bar_columns)}|"
+}
+
+fn service_table(
+  summary: Summary,
+  headings: [Text],
+  cells: fn(ServiceSummary) -> List<Text>,
+) -> Text {
+  var rows: List<List<Text>> = [["service"] + headings]
+  for service in summary.services { rows.push([service.name] + cells(service)) }
+  unicode.format_table(rows, [unicode.Align.left] + List.filled(headings.size, unicode.Align.right))
+}
+
+fn format_ms(time: Micros) -> Text { format_tenths(time / micros_per_tenth) }
+
+fn format_tenths(tenths: Int) -> Text { "{tenths / 10}.{tenths % 10}" }
