@@ -77,8 +77,9 @@ pub fn ServiceProcess.profile(edit self, released_at: MonotonicTime, timing: Tim
   // This keeps the process in /proc after it exits.
   Exec.defer_reaping(@child, true)
   var recording = Recorder(timing.interval.micros())
+  deadline = @launched_at + timing.timeout
   loop {
-    is_ready = @becomes_ready(timing.interval)
+    is_ready = @becomes_ready(min(timing.interval, deadline - Clock.monotonic()))
     if tasks.is_canceled() { fail @not_ready(:interrupted) }
     now = Clock.monotonic()
     age = now - @launched_at
@@ -88,7 +89,7 @@ pub fn ServiceProcess.profile(edit self, released_at: MonotonicTime, timing: Tim
       return Ready { at: now, startup }
     }
 
-    if age >= timing.timeout { fail @not_ready(:timed_out(timing.timeout)) }
+    if now >= deadline { fail @not_ready(:timed_out(timing.timeout)) }
     recording.add(age.micros(), sample)
   }
 }

@@ -1,0 +1,121 @@
+// These run the real main with fake services and simulated time. The scripts in test/ use real
+// ones.
+import exec { Script }
+import sim
+import tasks
+import server/scenarios { CommandResult, run_command, start_command, write_file }
+import ./fake_machine
+
+with scenarios
+
+const scooter = `
+  {"screen": "dashboard", "services": [
+    {"name": "dashboard", "command": ["dashboard"], "after": ["bus", "maps"],
+      "ready": {"prints": "up"}},
+    {"name": "bus", "command": ["bus"], "ready": {"prints": "up"}},
+    {"name": "maps", "command": ["maps"], "ready": "exit"},
+    {"name": "radio", "command": ["radio"], "after": ["bus"], "ready": {"prints": "up"}}
+  ]}
+  `
+
+fn with_scooter(scene: fn()) {
+  scenarios.run(main, autostart: false, files: [("scooter.json", scooter)], () => {
+    sim.set_max_delay(0ms)
+    for (path, contents) in fake_machine.proc_files() { write_file(path, contents) }
+    for (name, startup) in [("dashboard", 51ms), ("bus", 32ms), ("radio", 163ms)] {
+      Exec.register(name, Script { steps: [:sleep(startup), :stdout("up"), :sleep(1h)] })
+    }
+
+    Exec.register("maps", Script { steps: [:sleep(104ms)] })
+    scene()
+  })
+}
+
+const scooter_report = """
+  dashboard was ready after 155.0 ms (the mean of 3 starts, from 155.0 to 155.0).
+
+  Deciding chain in 3 of 3 starts: maps -> dashboard
+
+  Where the time went (mean, in ms)
+  service    startup  computing  queueing  storage  sleep  unexplained
+  bus           32.0        3.0       2.0      0.0   27.0          0.0
+  maps         104.0        3.0       2.0      0.0   99.0          0.0
+  dashboard     51.0        3.0       2.0      0.0   46.0          0.0
+  radio        163.0        3.0       2.0      0.0  158.0          0.0
+
+  Where to save (in ms; a saving is what the screen gains if that service alone takes no time)
+  service    on the chain  least slack  mean slack  mean saving
+  bus              0 of 3         72.0        72.0          0.0
+  maps             3 of 3          0.0         0.0         72.0
+  dashboard        3 of 3          0.0         0.0         51.0
+  radio            0 of 3   not needed  not needed          0.0
+
+  Timeline (mean, in ms; # was on a reported chain)
+  service    ready at
+  bus            32.0  |-------                                 |
+  maps          104.0  |######################                  |
+  dashboard     155.0  |                     ###########        |
+  radio         195.0  |      ----------------------------------|
+
+  """
+
+test "the whole report" {
+  with_scooter(() => {
+    expect run_command("scooter.json") == CommandResult { stdout: scooter_report }
+  })
+}
+
+test "a failure in a later start leaves no report" {
+  with_scooter(() => {
+    Exec.register("maps", Script { code: 3, steps: [:stderr("no card\n")] })
+    Exec.register_once("maps", Script {})
+    expect run_command("scooter.json") == CommandResult {
+      exit_code: 1,
+      stderr: "whylate: maps exited with code 3 before it was ready\nIts output ended with:\nno card\n",
+    }
+
+    expect Exec.calls.count(words => words[0] == "maps") == 2
+  })
+}
+
+test "a service that takes too long is named, whatever the interval" {
+  interval = each("5ms", "1h")
+  with_scooter(() => {
+    expect run_command("scooter.json --timeout 150ms --interval {interval}")
+      == CommandResult { exit_code: 1, stderr: "whylate: radio wasn't ready within 150ms\n" }
+  })
+}
+
+test "Ctrl-C stops the services, and leaves no report" {
+  with_scooter(() => {
+    profiler = start_command("scooter.json")
+    _ = tasks.sleep(50ms)
+    profiler.signal(:int)
+    expect profiler.wait_for_exit(1m) == 130
+    expect profiler.stdout() == ""
+    expect Exec.signals.count(signal => signal == :term) == 3
+  })
+}
+
+test "a wrong option or list launches nothing" {
+  with_scooter(() => {
+    write_file("cycle.json", scooter.replace(`"after": ["bus"]`, `"after": ["radio"]`))
+    write_file("cut.json", scooter[..50])
+    expect run_command("cycle.json") == CommandResult {
+      exit_code: 2,
+      stderr: "whylate: cycle.json: these services' prerequisites form a cycle: radio\n",
+    }
+
+    for arguments in [
+      "",
+      "missing.json",
+      "cut.json",
+      "scooter.json -n 0",
+      "scooter.json --interval 0s",
+    ] {
+      expect run_command(arguments).exit_code == 2
+    }
+
+    expect Exec.calls.is_empty()
+  })
+}
