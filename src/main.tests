@@ -1,7 +1,9 @@
 // These run the real main with fake services and simulated time. The scripts in test/ use real
 // ones.
 import exec { Script }
+import net
 import sim
+import sockets
 import tasks
 import server/scenarios { CommandResult, run_command, start_command, write_file }
 import ./fake_machine
@@ -117,5 +119,24 @@ test "a wrong option or list launches nothing" {
     }
 
     expect Exec.calls.is_empty()
+  })
+}
+
+test "a service that notifies is ready at READY=1, and not at an earlier message" {
+  with_scooter(() => {
+    write_file(
+      "one.json",
+      `{"screen": "a", "services": [{"name": "a", "command": ["bus"], "ready": "notify"}]}`,
+    )
+    profiler = start_command("one.json -n 1")
+    :ok(socket) = Datagrams.open(:local) else panic("there's no socket")
+    for message in ["STATUS=loading", "READY=1"] {
+      _ = tasks.sleep(21ms)
+      address = net.any_named_socket(Exec.start_settings[0].settings[0].value)
+      expect Datagrams.send_path(socket, address, message) is :sent
+    }
+
+    expect profiler.wait_for_exit(1m) == 0
+    expect profiler.stdout().lines()[0] == "a was ready after 42.0 ms."
   })
 }

@@ -11,7 +11,7 @@ pub type CommandLine = List<Text> where it.size > 0, "must name a program"
 pub type Marker = Text where it.size > 0, "can't be empty"
 
 // How a service announces that it's ready.
-pub type ReadySignal = exit | prints(Marker)
+pub type ReadySignal = notify | exit | prints(Marker)
 
 pub data Service { name: Name, command: CommandLine, after: List<Name> = [], ready: ReadySignal }
 data ServiceList is Json { screen: Name, services: List<Service> }

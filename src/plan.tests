@@ -19,10 +19,12 @@ test "each way of announcing readiness is read" {
   plan = parse_entries("b", [
     `{"name": "a", "command": ["mount", "/maps"], "ready": "exit"}`,
     `{"name": "b", "command": ["b"], "after": ["a"], "ready": {"prints": "up"}}`,
+    `{"name": "c", "command": ["c"], "ready": "notify"}`,
   ])
   expect plan.services == [
     Service { name: "a", command: ["mount", "/maps"], ready: :exit },
     Service { name: "b", command: ["b"], after: ["a"], ready: :prints("up") },
+    Service { name: "c", command: ["c"], ready: :notify },
   ]
 }
 

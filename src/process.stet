@@ -1,10 +1,12 @@
 // One service's process, from its launch until it's stopped.
 import exec
+import sockets
 import system
 import tasks
 import ./breakdown { Breakdown }
+import ./notify { NotifySocket }
 import ./output { Output }
-import ./plan { ReadySignal, Service }
+import ./plan { Service }
 import ./recorder { Recorder }
 import ./threads
 
@@ -23,6 +25,7 @@ pub data NotReady { service: Text, reason: Reason, last_words: Text = "" }
 pub type Reason =
   | not_a_program
   | not_launched(system.FsError)
+  | no_socket(sockets.SocketError)
   | not_sampled(threads.SampleError)
   | exited(Int)
   | killed(Int)
@@ -34,6 +37,7 @@ pub Reason is Shown {
     match self {
       :not_a_program => "couldn't be launched: its command isn't a program"
       :not_launched(cause) => "couldn't be launched: {cause}"
+      :no_socket(cause) => "couldn't be given a socket to notify: {cause}"
       :not_sampled(cause) => "couldn't be sampled: {cause}"
       :exited(code) => "exited with code {code} before it was ready"
       :killed(signal) => "was killed by signal {signal} before it was ready"
@@ -43,17 +47,41 @@ pub Reason is Shown {
   }
 }
 
+// What the profiler listens to for a service's ready signal.
+type Signal = notify(NotifySocket) | exit | prints(Text)
+
 pub type ServiceProcess {
   name: Text,
-  signal: ReadySignal,
+  signal: Signal,
   child: exec.Child,
   output: Output,
   launched_at: MonotonicTime,
 }
 
 pub fn launch(service: Service) -> ServiceProcess {
+  signal: Signal = match service.ready {
+    :notify => :notify(NotifySocket.open() catch e {
+      fail NotReady { service: service.name, reason: :no_socket(e) }
+    })
+    :exit => :exit
+    :prints(marker) => :prints(marker)
+  }
+
+  // If the profiler has a NOTIFY_SOCKET of its own, no service should send to it.
+  variable = if signal is :notify(socket) {
+    exec.any_env("NOTIFY_SOCKET", socket.address)
+  } else {
+    exec.unset("NOTIFY_SOCKET")
+  }
+
   // With `group: :tree`, a helper would reap the process before its last sample could be taken.
-  options = exec.Start { output: :pipe, error: :same_as_output, group: :new_group }
+  options = exec.Start {
+    output: :pipe,
+    error: :same_as_output,
+    group: :new_group,
+    settings: [variable],
+  }
+
   launched_at = Clock.monotonic()
   child = match exec.start(exec.any_program(service.command[0], service.command[1..]), options) {
     :started(started) => started
@@ -62,13 +90,7 @@ pub fn launch(service: Service) -> ServiceProcess {
   }
 
   pipe = Exec.stream(child, :output) else panic("the output is a pipe")
-  ServiceProcess {
-    name: service.name,
-    signal: service.ready,
-    child,
-    output: Output(pipe),
-    launched_at,
-  }
+  ServiceProcess { name: service.name, signal, child, output: Output(pipe), launched_at }
 }
 
 // Samples the main thread until the ready signal. The startup is counted from `released_at`, when
@@ -118,6 +140,7 @@ fn ServiceProcess.becomes_ready(edit self, limit: Duration) -> Bool {
 // Waits for the service to announce that it's ready. Returns false if the wait is cut short.
 fn ServiceProcess.hears_announcement(edit self) -> Bool {
   match @signal {
+    :notify(socket) => tasks.race(() => @output.read_until(none), () => socket.receive_ready()).1
     :exit => @output.read_until(none)
     :prints(marker) => @output.read_until(marker)
   }

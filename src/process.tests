@@ -1,6 +1,7 @@
 import exec { FakeExec, FakeStreams, Script, Scripts }
 import sim
 import ./fake_machine
+import ./plan { ReadySignal }
 
 with Exec, Scripts = FakeExec.new(),
   Net = FakeStreams.new(),
