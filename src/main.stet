@@ -4,6 +4,7 @@ import io
 import sockets
 import tasks
 import ./breakdown { Breakdown }
+import ./leftovers { CleanupError, Leftovers }
 import ./plan { Plan }
 import ./process { NotReady, Timing }
 import ./report
@@ -30,10 +31,17 @@ type Period = Duration where it > 0s, "must be more than 0s"
 
 fn measure_starts(services: Plan, options: Options) -> List<List<Breakdown>> {
   timing = Timing { interval: options.interval, timeout: options.timeout }
+  strays = Leftovers.track()
   var starts = List<List<Breakdown>>()
   for number in 1..=options.starts {
     if Terminal.is_terminal(:error) { Log.line("start {number} of {options.starts}") }
-    starts.push(start.measure(services, timing))
+    startups = start.measure(services, timing) catch e {
+      strays.stop_all() catch also { Log.line("whylate: {also}") }
+      fail e
+    }
+
+    strays.stop_all()
+    starts.push(startups)
   }
 
   starts
@@ -54,7 +62,11 @@ fn main() -> u8 {
   // A signal cancels the start, which then needs long enough to stop its services.
   (measured, received) = sockets.until_signal([:int, :term, :hup], process.grace * 4, () => {
     some(measure_starts(services, options)) catch e {
-      if not tasks.is_canceled() { explain(e) }
+      match e {
+        NotReady(failure) => if not tasks.is_canceled() { explain(failure) }
+        CleanupError(cause) => Log.line("whylate: {cause}")
+      }
+
       none
     }
   })

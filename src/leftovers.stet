@@ -1,0 +1,59 @@
+// Stops the processes that outlive their service, such as a daemon that has left its process group.
+// They would skew the next start.
+import exec
+import system
+import tasks
+import ./process { grace }
+
+const poll_interval = 5ms
+
+pub type CleanupError = untracked(system.FsError) | still_running(pid: Int)
+
+pub CleanupError is Shown {
+  fn text(self) -> LogLine {
+    match self {
+      :untracked(cause) => "can't keep track of the services' processes: {cause}"
+      :still_running(pid) => "a service left process {pid} behind, and it can't be stopped"
+    }
+  }
+}
+
+// `inherited` has the children that the profiler began with, such as the tee in `> >(tee log)`.
+// `exec.stop_adopted` would stop those too.
+pub type Leftovers { inherited: List<Int> }
+
+// From now on, a service's orphans become the profiler's children.
+pub fn Leftovers.track() -> Leftovers {
+  if Exec.adopt_orphans() is :failed(cause) { fail CleanupError.untracked(cause) }
+  Leftovers { inherited: adopted() }
+}
+
+// Sends each SIGTERM, and then SIGKILL. It works after Ctrl-C too.
+pub fn Leftovers.stop_all(self) {
+  began_at = Clock.monotonic()
+  var asked = Set<Int>()
+  loop {
+    // Each one that ends may leave orphans of its own.
+    running = adopted().filter(pid => not @inherited.has(pid))
+    if running.is_empty() { break }
+    waited = Clock.monotonic() - began_at
+    if waited > grace * 2 { fail CleanupError.still_running(running[0]) }
+
+    // If a signal fails, the next round shows whether that's because the process has gone.
+    for pid in running {
+      if asked.add(pid) { _ = Exec.signal_adopted(pid, :term) }
+      if waited >= grace { _ = Exec.signal_adopted(pid, :kill) }
+    }
+
+    _ = tasks.uncanceled(grace, () => tasks.sleep(poll_interval))
+  }
+
+  while Exec.reap() is :exited(_, _) | :killed(_, _) {}
+}
+
+fn adopted() -> List<Int> {
+  match Exec.adopted() {
+    :ok(pids) => pids
+    :failed(cause) => fail CleanupError.untracked(cause)
+  }
+}
