@@ -140,3 +140,16 @@ test "a service that notifies is ready at READY=1, and not at an earlier message
     expect profiler.stdout().lines()[0] == "a was ready after 42.0 ms."
   })
 }
+
+test "the reset command runs before each start, isn't timed, and has to succeed" {
+  with_scooter(() => {
+    write_file("cold.json", scooter.replace(`"screen"`, `"reset": ["drop-caches"], "screen"`))
+    Exec.register("drop-caches", Script { steps: [:sleep(1s)] })
+    expect run_command("cold.json") == CommandResult { stdout: scooter_report }
+    expect Exec.calls.size == 15 and [0, 5, 10].all(at => Exec.calls[at] == ["drop-caches"])
+
+    Exec.register("drop-caches", Script { code: 1 })
+    expect run_command("cold.json").exit_code == 1
+    expect Exec.calls.size == 16
+  })
+}

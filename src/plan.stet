@@ -14,10 +14,11 @@ pub type Marker = Text where it.size > 0, "can't be empty"
 pub type ReadySignal = notify | exit | prints(Marker)
 
 pub data Service { name: Name, command: CommandLine, after: List<Name> = [], ready: ReadySignal }
-data ServiceList is Json { screen: Name, services: List<Service> }
+data ServiceList is Json { screen: Name, services: List<Service>, reset: CommandLine? }
 
 // A service's number in `prerequisites` is its position in `services`.
-pub data Plan { services: List<Service>, prerequisites: Prerequisites }
+// `reset` runs before each start, as to empty the caches that the last one filled.
+pub data Plan { services: List<Service>, prerequisites: Prerequisites, reset: CommandLine? = none }
   where services.size == prerequisites.needs.size
 
 pub type Problem =
@@ -47,7 +48,7 @@ pub fn parse(source: [u8]) -> Plan {
   }
 
   screen = numbers.get(listed.screen) else fail Problem.unknown_screen(listed.screen)
-  Plan { services, prerequisites: Prerequisites { needs, screen } }
+  Plan { services, prerequisites: Prerequisites { needs, screen }, reset: listed.reset }
 }
 
 fn in_starting_order(services: [Service]) -> List<Service> {

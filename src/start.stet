@@ -1,8 +1,8 @@
 // One start of all the services. Each has a task, which launches it, profiles it and stops it.
 import tasks
 import ./breakdown { Breakdown }
-import ./plan { Plan }
-import ./process { ServiceProcess, Timing }
+import ./plan { CommandLine, Plan, Service }
+import ./process { Ready, ServiceProcess, Timing }
 
 const progress_made = tasks.Notify.new()
 
@@ -27,9 +27,16 @@ fn ReadyTimes.is_complete(self) -> Bool { @ready_at.size == @count }
 // Returns each service's startup, once all have been ready and have been stopped. If one doesn't
 // become ready, this stops the others and fails.
 pub fn measure(plan: Plan, timing: Timing) -> List<Breakdown> {
+  if plan.reset is some(command) { run_reset(command, timing) }
   with Progress = ReadyTimes { began_at: Clock.monotonic(), count: plan.services.size } {
     tasks.map_index(plan.services.size, service => run_service(plan, service, timing))
   }
+}
+
+fn run_reset(command: CommandLine, timing: Timing) {
+  (finished, _) =
+    bring_up(Service { name: "reset", command, ready: :exit }, Clock.monotonic(), timing)
+  finished.stop()
 }
 
 fn run_service(plan: Plan, service: Size, timing: Timing) -> Breakdown {
@@ -37,12 +44,7 @@ fn run_service(plan: Plan, service: Size, timing: Timing) -> Breakdown {
   :ok(released_at) = progress_made.wait_for_item(() => Progress.released_at(needs))
     else fail process.NotReady { service: plan.services[service].name, reason: :interrupted }
 
-  var running = process.launch(plan.services[service])
-  ready = running.profile(released_at, timing) catch e {
-    running.stop()
-    fail e
-  }
-
+  var (running, ready) = bring_up(plan.services[service], released_at, timing)
   Progress.mark_ready(service, ready.at)
   tasks.cancel_when(
     () => running.keep_listening(),
@@ -50,4 +52,18 @@ fn run_service(plan: Plan, service: Size, timing: Timing) -> Breakdown {
   )
   running.stop()
   ready.startup
+}
+
+fn bring_up(
+  service: Service,
+  released_at: MonotonicTime,
+  timing: Timing,
+) -> (ServiceProcess, Ready) {
+  var running = process.launch(service)
+  ready = running.profile(released_at, timing) catch e {
+    running.stop()
+    fail e
+  }
+
+  (running, ready)
 }
