@@ -153,3 +153,13 @@ test "the reset command runs before each start, isn't timed, and has to succeed"
     expect Exec.calls.size == 16
   })
 }
+
+test "a service that fails after it was ready gets a warning" {
+  with_scooter(() => {
+    Exec.register_once("bus", Script { code: 1, steps: [:sleep(32ms), :stdout("up"), :sleep(9ms)] })
+    expect run_command("scooter.json") == CommandResult {
+      stdout: scooter_report,
+      stderr: "whylate: warning: bus failed after it was ready\n",
+    }
+  })
+}

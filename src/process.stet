@@ -147,8 +147,21 @@ fn ServiceProcess.hears_announcement(edit self) -> Bool {
 }
 
 // Keeps reading from a service that's ready, so that it never blocks, until the task is canceled.
+// A crash meanwhile leaves its own startup valid, but may change the others', so it's logged.
 pub fn ServiceProcess.keep_listening(edit self) {
-  while @hears_announcement() and tasks.yield_now() {}
+  child = @child.id()
+  name = copy @name
+  _ = tasks.all(
+    () => {
+      while @hears_announcement() and tasks.yield_now() {}
+    },
+    () => {
+      ending = exec.wait_for_end(child)
+      if ending is not :exited(0) | :timed_out and not tasks.is_canceled() {
+        Log.line("whylate: warning: {name} failed after it was ready")
+      }
+    },
+  )
 }
 
 pub fn ServiceProcess.stop(take self) {
