@@ -16,7 +16,27 @@
 2. The reported chain follows real prerequisites, from a service that has none through to the
    screen's ready signal, and each link is a prerequisite that was ready last.
 3. Speeding up a service outside every deciding chain is never credited with a direct saving.
-4. A service that runs late by no more than its slack doesn't delay the screen.
+4. One service running late by no more than its slack in a start doesn't delay that start's screen.
 5. No service is launched before all of its prerequisites are ready.
 6. A start in which a service never became ready is never reported as a measurement.
 7. Nothing that a start launched is still running when the next begins, or when the profiler exits.
+   If the profiler gets SIGKILL, only the services' own processes die with it.
+
+## Other rules
+- A start lasts until every service is ready, including those that the screen doesn't need. Their
+  slack is shown as "not needed".
+- When prerequisites tie, the chain takes the one that's listed first in `after`. The other has no
+  slack, and neither saves anything alone.
+- Chains, slack and savings are worked out for each start, and then averaged. Times are rounded down
+  to 0.1 ms, and a category may be rounded up instead so that its row adds up.
+- A ready signal is timed when the profiler receives it. Services that are released together are
+  launched one after another, and the profiler receives nothing meanwhile.
+- If the profiler goes over two intervals without a sample, blocked time in the excess is
+  unexplained, unless the thread is known to have stayed in one wait.
+- One failed start or `reset` ends the run with no report, and shows the last 2 KB of that command's
+  output. Output is otherwise dropped.
+- A service that fails after it was ready gets a warning, and the start still counts.
+- After a start, all services get SIGTERM together, and SIGKILL two seconds later. The rest of a
+  service's process group is killed as soon as the service has exited.
+- The notify socket refuses file descriptors. On a kernel that enforces that, `systemd-notify`
+  delivers its message but then exits with an error, unless it has `--no-block`.

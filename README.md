@@ -1,3 +1,104 @@
 # whylate
 
-Profiles the startup of a set of services on Linux, to show why their screen appears late.
+Shows why a screen appears late. It launches a list of services on Linux, each as soon as its
+prerequisites are ready, and samples each main thread until the service announces that it's ready.
+Over repeated starts, it reports where the time went, which chain of services decided when the
+screen was ready, and how much slack the others had.
+
+    stet build -o tmp/whylate
+    tmp/whylate demo/scooter.json
+
+The demo needs Python 3, and its three starts take twelve seconds each.
+
+    dashboard was ready after 12069.8 ms (the mean of 3 starts, from 12052.3 to 12085.7).
+
+    Deciding chain in 3 of 3 starts: storage -> maps -> gps -> dashboard
+
+    Where the time went (mean, in ms)
+    service    startup  computing  queueing  storage   sleep  unexplained
+    can-bus     1426.6      134.3      59.7      0.0  1232.3          0.3
+    storage     1567.4      504.6      40.7    986.2    31.3          4.6
+    battery     2580.3       39.7       1.5      0.0  2536.0          3.1
+    telemetry   5069.2     2034.9    2001.0      0.0  1030.1          3.2
+    maps        6569.3     3842.7    2001.4    686.5    34.1          4.6
+    gps         3067.2       33.5       0.0      0.0  3033.7          0.0
+    dashboard    865.8      834.4       0.1      0.0    28.7          2.6
+
+    Where to save (in ms; a saving is what the screen gains if that service alone takes no time)
+    service    on the chain  least slack  mean slack  mean saving
+    can-bus          0 of 3       7188.9      7197.0          0.0
+    storage          3 of 3          0.0         0.0       1567.4
+    battery          0 of 3       7188.9      7197.0          0.0
+    telemetry        0 of 3   not needed  not needed          0.0
+    maps             3 of 3          0.0         0.0       6569.3
+    gps              3 of 3          0.0         0.0       3067.2
+    dashboard        3 of 3          0.0         0.0        865.8
+
+    Timeline (mean, in ms; # was on a reported chain)
+    service    ready at
+    can-bus      1426.6  |-----                                   |
+    storage      1567.4  |######                                  |
+    battery      4006.9  |    ----------                          |
+    telemetry    6636.6  |     -----------------                  |
+    maps         8136.7  |     ######################             |
+    gps         11204.0  |                          ############  |
+    dashboard   12069.8  |                                     ###|
+
+Here, three seconds can come from gps's sleep, and two from the time that maps queues for the
+processor. Speeding up battery would gain nothing. Each saving is for that service alone, so savings
+can't be added together: after 7.2 seconds, the chain through battery takes over.
+
+## Listing your services
+
+```json
+{
+  "screen": "dashboard",
+  "reset": ["sync"],
+  "services": [
+    {"name": "mount", "command": ["sleep", "0.2"], "ready": "exit"},
+    {"name": "bus", "command": ["systemd-notify", "--no-block", "--ready"], "ready": "notify"},
+    {"name": "dashboard", "command": ["sh", "-c", "echo first frame; sleep 60"],
+      "after": ["mount", "bus"], "ready": {"prints": "first frame"}}
+  ]
+}
+```
+
+| `ready` | The service is ready when it |
+|-|-|
+| `"notify"` | sends `READY=1` to `$NOTIFY_SOCKET`, as it would under systemd |
+| `{"prints": "TEXT"}` | has printed TEXT anywhere in its output or errors |
+| `"exit"` | exits with 0 |
+
+Commands run with your rights, in the current folder, without a shell. `reset` is optional, and runs
+untimed before each start. Without one that drops the page cache, starts are warm, and show less
+storage time than a real boot would.
+
+The options are `--starts` (3), `--interval` between samples (5ms) and `--timeout` for each service
+(60s). The exit code is 1 if a start fails, and 2 for a wrong option or list.
+
+## What the categories mean
+
+| Category | The main thread was | From |
+|-|-|-|
+| computing | on a processor | the kernel's counter, which needs `CONFIG_SCHED_INFO` |
+| queueing | waiting for a processor | the same |
+| storage | in an uninterruptible wait, which is usually for storage | samples |
+| sleep | waiting for a timer, a message, a child or another thread | samples |
+| unexplained | not launched yet, stopped, or in a wait that the samples missed | what's left |
+
+Only the main thread is sampled, so a wrapper script should `exec` its service. The profiler shares
+the machine too. On a small one, or with hundreds of services starting at once, raise `--interval`.
+
+## What's proved
+- A service's categories, with unexplained time, add up exactly to its startup time: in each start,
+  in the mean and after rounding. Turning those figures into text is only tested.
+- Each start's chain runs from a service with no prerequisites to the screen. Each link is a
+  prerequisite that was ready last, and the chain's startups add up to the screen's time.
+- A service outside every deciding chain gets no direct saving, in a start or across starts. The
+  size of the other savings is only tested, against a model that lists every path.
+- In a start, one service running late by no more than its slack doesn't delay the screen. That it
+  could have no more slack is only tested, against the same model.
+
+Those proofs take the measured times and the numbered prerequisites as given. Reading the list,
+matching names to numbers, launching in order, timing, choosing a category, refusing a failed start
+and stopping every process are only tested, with fakes in src/ and real processes in test/.
