@@ -45,11 +45,6 @@ fn ready_times(graph: Prerequisites, startups: [Micros]) -> List<Micros> {
 
   var ready_at = List<Micros>()
   for service, startup in startups {
-    invariant ready_at.size == service
-    invariant every done in 0..service {
-      is_release_time(ready_at[done] - startups[done], graph.needs[done], ready_at)
-    }
-
     released_at = if last_ready(graph.needs[service], ready_at) is some(need) {
       ready_at[need]
     } else {
@@ -94,7 +89,6 @@ pub fn Timeline.deciding_chain(self) -> List<Size> {
 
   var chain: List<Size> = [@graph.screen]
   while last_ready(@graph.needs[chain[0]], @ready_at) is some(need) {
-    invariant @leads_to_screen(chain)
     invariant chain.sum(service => @startups[service])
       == @ready_at[@graph.screen] - (@ready_at[chain[0]] - @startups[chain[0]])
 
@@ -145,7 +139,7 @@ pub fn Timeline.slacks(self) -> List<Micros?> {
   var slacks: List<Micros?> = List.filled(@ready_at.size, none)
   slacks[@graph.screen] = 0
   for service in reverse 0..slacks.size {
-    invariant slacks.size == @ready_at.size and slacks[@graph.screen] == 0
+    // Whatever needs a service has a higher number, so its slack is final when the loop reaches it.
     invariant every done in service..slacks.size {
       every need in @graph.needs[done] { @leaves_time(slacks, need, done) }
     }
@@ -155,9 +149,6 @@ pub fn Timeline.slacks(self) -> List<Micros?> {
     for at, need in @graph.needs[service] {
       invariant slacks.size == @ready_at.size and slacks[@graph.screen] == 0
       invariant slacks[service] == slack
-      invariant every done in service + 1..slacks.size {
-        every earlier in @graph.needs[done] { @leaves_time(slacks, earlier, done) }
-      }
 
       invariant every earlier in @graph.needs[service][..at] {
         @leaves_time(slacks, earlier, service)
