@@ -9,6 +9,9 @@
 - **Is a service's startup counted from its launch?** It's counted from the moment that its last
   prerequisite was ready, so that a chain's startups add up to the screen's time. The profiler's
   own delay in launching it is unexplained time.
+- **Must rule 7 hold for the signals that Stet can't catch?** Today it doesn't. SIGABRT, SIGBUS,
+  SIGFPE, SIGILL, SIGSEGV, SIGSTKFLT, SIGSYS, SIGTRAP and signals 32 and 33 act as SIGKILL does.
+  Covering them would take a second process that supervises the profiler.
 
 ## Rules that must always hold
 1. A service's computing, queueing, storage, sleep and unexplained time add up exactly to its
@@ -38,5 +41,7 @@
 - A service that fails after it was ready gets a warning, and the start still counts.
 - After a start, all services get SIGTERM together, and SIGKILL two seconds later. The rest of a
   service's process group is killed as soon as the service has exited.
+- A signal that would end the profiler first stops the services in that way, and leaves no report.
+  A second Ctrl-C doesn't cut that short. A signal that was ignored at startup stays ignored.
 - The notify socket refuses file descriptors. On a kernel that enforces that, `systemd-notify`
   delivers its message but then exits with an error, unless it has `--no-block`.

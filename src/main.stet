@@ -1,13 +1,13 @@
 // Exits with 0 after a report, with 1 if a start failed, and with 2 for a wrong option or list.
 import cli
 import io
-import sockets
 import tasks
 import ./breakdown { Breakdown }
 import ./leftovers { CleanupError, Leftovers }
 import ./plan { Plan }
 import ./process { NotReady, Timing }
 import ./report
+import ./signals
 import ./start
 import ./summary
 
@@ -60,7 +60,7 @@ fn main() -> u8 {
   services = plan.parse(source) catch e { return io.report(2, "whylate: {options.services}: {e}") }
 
   // A signal cancels the start, which then needs long enough to stop its services.
-  (measured, received) = sockets.until_signal([:int, :term, :hup], process.grace * 4, () => {
+  (measured, received) = signals.until_fatal(process.grace * 4, () => {
     some(measure_starts(services, options)) catch e {
       match e {
         NotReady(failure) => if not tasks.is_canceled() { explain(failure) }

@@ -5,6 +5,7 @@ import net
 import sim
 import sockets
 import tasks
+import unix
 import server/scenarios { CommandResult, run_command, start_command, write_file }
 import ./fake_machine
 
@@ -88,12 +89,13 @@ test "a service that takes too long is named, whatever the interval" {
   })
 }
 
-test "Ctrl-C stops the services, and leaves no report" {
+test "Ctrl-C or another fatal signal stops the services, and leaves no report" {
+  fatal: unix.SignalKind = each(:int, :term, :hup, :quit, :xcpu, :usr1, :alrm, :rt30)
   with_scooter(() => {
     profiler = start_command("scooter.json")
     _ = tasks.sleep(50ms)
-    profiler.signal(:int)
-    expect profiler.wait_for_exit(1m) == 130
+    profiler.signal(fatal)
+    expect profiler.wait_for_exit(1m) == 128 + fatal.number
     expect profiler.stdout() == ""
     expect Exec.signals.count(signal => signal == :term) == 3
   })
