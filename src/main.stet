@@ -35,7 +35,9 @@ fn measure_starts(services: Plan, options: Options) -> List<List<Breakdown>> {
   var starts = List<List<Breakdown>>()
   for number in 1..=options.starts {
     if Terminal.is_terminal(:error) { Log.line("start {number} of {options.starts}") }
-    startups = start.measure(services, timing) catch e {
+
+    // The start is isolated so that even a panic in it leaves nothing running.
+    startups = tasks.isolated(() => start.measure(services, timing)) catch e {
       strays.stop_all() catch also { Log.line("whylate: {also}") }
       fail e
     }
@@ -65,6 +67,9 @@ fn main() -> u8 {
       match e {
         NotReady(failure) => if not tasks.is_canceled() { explain(failure) }
         CleanupError(cause) => Log.line("whylate: {cause}")
+        tasks.StopReport(cause) => if not tasks.is_canceled() {
+          Log.line("whylate: the start was abandoned: {cause.reason}")
+        }
       }
 
       none

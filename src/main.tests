@@ -1,6 +1,6 @@
 // These run the real main with fake services and simulated time. The scripts in test/ use real
 // ones.
-import exec { Script }
+import exec { Orphan, Script }
 import net
 import sim
 import sockets
@@ -98,6 +98,19 @@ test "Ctrl-C or another fatal signal stops the services, and leaves no report" {
     expect profiler.wait_for_exit(1m) == 128 + fatal.number
     expect profiler.stdout() == ""
     expect Exec.signals.count(signal => signal == :term) == 3
+  })
+}
+
+test "a panic during a start leaves no report, and no daemon" {
+  sim.allow_panics(1)
+  with_scooter(() => {
+    profiler = start_command("scooter.json")
+    _ = tasks.sleep(50ms)
+    Exec.orphans.push(Orphan { pid: 11, is_running: true })
+    Exec.stream.answer_next(none)  // The dashboard's launch panics at this.
+    expect profiler.wait_for_exit(1m) == 1
+    expect profiler.stdout() == "" and profiler.stderr().contains("the start was abandoned")
+    expect Exec.orphans.is_empty()
   })
 }
 
