@@ -22,11 +22,23 @@ pub fn Breakdown.total(self) -> Micros {
   @computing + @queueing + @storage + @sleep + @unexplained
 }
 
+// Whether `rounded` is less than one unit from `exact` over `divisor`.
+pub spec fn is_rounded(rounded: Int, exact: Int, divisor: Int) -> Bool {
+  exact - divisor < rounded * divisor < exact + divisor
+}
+
 // Divides the total, rounding down. Rounding each category alone would lose up to four units, so
 // this rounds the boundaries between them instead.
 pub fn Breakdown.divided_by(self, divisor: Int) -> Breakdown {
   require divisor > 0
   claim added_up(result) == added_up(self) / divisor
+
+  // No whole unit of time moves from one category to another.
+  claim is_rounded(result.computing, @computing, divisor)
+    and is_rounded(result.queueing, @queueing, divisor)
+    and is_rounded(result.storage, @storage, divisor)
+    and is_rounded(result.sleep, @sleep, divisor)
+    and is_rounded(result.unexplained, @unexplained, divisor)
 
   computing_ends = @computing / divisor
   queueing_ends = (@computing + @queueing) / divisor
@@ -41,9 +53,20 @@ pub fn Breakdown.divided_by(self, divisor: Int) -> Breakdown {
   }
 }
 
+// The total is the mean total, rounded down, and each category is its own mean, rounded either way.
+pub spec fn Breakdown.is_mean_of(self, times: [Breakdown]) -> Bool {
+  times.size > 0
+    and added_up(self) == times.sum(time => added_up(time)) / times.size
+    and is_rounded(@computing, times.sum(time => time.computing), times.size)
+    and is_rounded(@queueing, times.sum(time => time.queueing), times.size)
+    and is_rounded(@storage, times.sum(time => time.storage), times.size)
+    and is_rounded(@sleep, times.sum(time => time.sleep), times.size)
+    and is_rounded(@unexplained, times.sum(time => time.unexplained), times.size)
+}
+
 pub fn mean(breakdowns: [Breakdown]) -> Breakdown {
   require breakdowns.size > 0
-  claim added_up(result) == breakdowns.sum(each => added_up(each)) / breakdowns.size
+  claim result.is_mean_of(breakdowns)
 
   var sum = Breakdown {}
   for at, each in breakdowns {

@@ -1,6 +1,6 @@
 // Lays a summary out for a person to read.
 import unicode
-import ./breakdown { Breakdown, Micros, added_up }
+import ./breakdown { Breakdown, Micros, added_up, is_rounded }
 import ./summary { ServiceSummary, Summary }
 
 // Times are shown in tenths of a millisecond, and are rounded down.
@@ -44,6 +44,11 @@ fn categories(summary: Summary) -> Text {
 fn rounded_row(startup: Breakdown) -> [Int; 6] {
   claim result[0] == added_up(startup) / 100
   claim result[0] == result[1] + result[2] + result[3] + result[4] + result[5]
+  claim is_rounded(result[1], startup.computing, 100)
+    and is_rounded(result[2], startup.queueing, 100)
+    and is_rounded(result[3], startup.storage, 100)
+    and is_rounded(result[4], startup.sleep, 100)
+    and is_rounded(result[5], startup.unexplained, 100)
 
   shown = startup.divided_by(micros_per_tenth)
   [shown.total(), shown.computing, shown.queueing, shown.storage, shown.sleep, shown.unexplained]

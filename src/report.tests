@@ -28,3 +28,38 @@ test "a single start that takes no time can be shown" {
     "screen was ready after 0.0 ms.\n\nDeciding chain in 1 of 1 start: maps -> screen\n"
   )
 }
+
+test "each figure is printed under its own heading" {
+  services = ["bus", "maps", "screen"].map(name => Service { name, command: [name], ready: :exit })
+  plan = Plan { services, prerequisites: Prerequisites { needs: [[], [], [0, 1]], screen: 2 } }
+  screen = Breakdown { computing: 100, queueing: 200, storage: 300, sleep: 400, unexplained: 500 }
+  starts: List<List<Breakdown>> = [(100, 20), (10, 20), (10, 23)].map(((bus, maps)) => {
+    [Breakdown { sleep: bus * 1000 }, Breakdown { storage: maps * 1000 }, screen]
+  })
+
+  expect render(summary.summarize(plan, starts)) == """
+    screen was ready after 49.1 ms (the mean of 3 starts, from 21.5 to 101.5).
+
+    Deciding chain in 2 of 3 starts: maps -> screen
+    Deciding chain in 1 of 3 starts: bus -> screen
+
+    Where the time went (mean, in ms)
+    service  startup  computing  queueing  storage  sleep  unexplained
+    maps        21.0        0.0       0.0     21.0    0.0          0.0
+    bus         40.0        0.0       0.0      0.0   40.0          0.0
+    screen       1.5        0.1       0.2      0.3    0.4          0.5
+
+    Where to save (in ms; a saving is what the screen gains if that service alone takes no time)
+    service  on the chain  least slack  mean slack  mean saving
+    maps           2 of 3          0.0        26.6          7.6
+    bus            1 of 3          0.0         7.6         26.6
+    screen         3 of 3          0.0         0.0          1.5
+
+    Timeline (mean, in ms; # was on a reported chain)
+    service  ready at
+    maps         21.0  |##################                      |
+    bus          40.0  |#################################       |
+    screen       49.1  |                                      ##|
+
+    """
+}
