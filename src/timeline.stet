@@ -98,10 +98,29 @@ pub fn Timeline.deciding_chain(self) -> List<Size> {
   chain
 }
 
-// How much earlier the screen would be ready if this service took no time, and all the others took
-// as long as they did.
+// Whether `changed` is this start, except that one service may take a different time.
+pub spec fn Timeline.differs_only_in(self, service: Size, changed: Timeline) -> Bool {
+  changed.graph == @graph and service < @ready_at.size and every other in 0..@ready_at.size {
+    other == service or changed.startups[other] == @startups[other]
+  }
+}
+
+// A direct saving is how much earlier the screen would be ready if this service took no time, and
+// all the others took as long as they did.
+pub spec fn Timeline.is_direct_saving(self, service: Size, saving: Int) -> Bool {
+  every faster: Timeline {
+    if @differs_only_in(service, faster) and faster.startups[service] == 0 {
+      saving == @screen_ready_at() - faster.screen_ready_at()
+    }
+  }
+}
+
 pub fn Timeline.direct_saving(self, service: Size) -> Micros {
   require service < @ready_at.size
+  claim @is_direct_saving(service, result)
+
+  // No service is credited with more time than it took.
+  claim result <= @startups[service]
 
   // One deciding chain that avoids the service is enough to rule out a saving. There's always a
   // deciding chain, so this covers a service that's outside all of them.
@@ -120,7 +139,30 @@ pub fn Timeline.direct_saving(self, service: Size) -> Micros {
     untouched_chain_is_no_earlier(self, faster, chain, chain.size - 1)
   }
 
+  proof delay_never_grows(faster, self, service, @ready_at.size)
+  prove every same: Timeline {
+    if @differs_only_in(service, same) and same.startups[service] == 0 {
+      same.screen_ready_at() == faster.screen_ready_at()
+    }
+  } by {
+    delay_never_grows(faster, same, service, @ready_at.size)
+  }
+
   @screen_ready_at() - faster.screen_ready_at()
+}
+
+// A late service makes nothing earlier, and makes nothing later by more than its own delay.
+proof fn delay_never_grows(before: Timeline, after: Timeline, late: Size, count: Size) {
+  require before.differs_only_in(late, after), after.startups[late] >= before.startups[late]
+  require count <= before.ready_at.size
+  claim every service in 0..min(count, late) { after.ready_at[service] == before.ready_at[service] }
+  claim every service in 0..count {
+    0
+      <= after.ready_at[service] - before.ready_at[service]
+      <= after.startups[late] - before.startups[late]
+  }
+
+  if count > 0 { delay_never_grows(before, after, late, count - 1) }
 }
 
 proof fn untouched_chain_is_no_earlier(before: Timeline, after: Timeline, chain: [Size], at: Int) {
