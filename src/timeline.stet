@@ -173,10 +173,27 @@ proof fn untouched_chain_is_no_earlier(before: Timeline, after: Timeline, chain:
   if at > 0 { untouched_chain_is_no_earlier(before, after, chain, at - 1) }
 }
 
-// How much longer each service could take, alone, without delaying the screen. That's none for a
-// service that the screen doesn't need.
+// Slack is how much longer a service could take, alone, without delaying the screen. Any more
+// delays the screen by the excess. It's none if no delay would, since the screen doesn't need the
+// service.
+pub spec fn Timeline.is_slack(self, service: Size, slack: Micros?) -> Bool {
+  every slower: Timeline {
+    if @differs_only_in(service, slower) and slower.startups[service] >= @startups[service] {
+      delay = slower.startups[service] - @startups[service]
+      slower.screen_ready_at() == @screen_ready_at() + excess(delay, slack)
+    }
+  }
+}
+
+spec fn excess(delay: Int, slack: Micros?) -> Int {
+  if slack is some(spare) { max(delay - spare, 0) } else { 0 }
+}
+
 pub fn Timeline.slacks(self) -> List<Micros?> {
   claim @are_safe_slacks(result)
+  claim every service, slack in result { @is_slack(service, slack) } by {
+    slack_is_exact(self, service, result)
+  }
 
   var slacks: List<Micros?> = List.filled(@ready_at.size, none)
   slacks[@graph.screen] = 0
@@ -186,11 +203,14 @@ pub fn Timeline.slacks(self) -> List<Micros?> {
       every need in @graph.needs[done] { @leaves_time(slacks, need, done) }
     }
 
+    invariant every each in 0..slacks.size { @is_limited(slacks, each, service) }
+
     slack = slacks[service] else continue
     latest_release = @ready_at[service] - @startups[service] + slack
     for at, need in @graph.needs[service] {
       invariant slacks.size == @ready_at.size and slacks[@graph.screen] == 0
       invariant slacks[service] == slack
+      invariant every each in 0..slacks.size { @is_limited(slacks, each, service) }
 
       invariant every earlier in @graph.needs[service][..at] {
         @leaves_time(slacks, earlier, service)
@@ -217,11 +237,72 @@ spec fn Timeline.leaves_time(self, slacks: [Micros?], need: Size, service: Size)
     and @ready_at[need] + used + @startups[service] <= @ready_at[service] + slack
 }
 
+// Whether there's a reason for this service to have no more slack: it's the screen, or any more
+// would overrun the slack of a service, numbered `first` or above, that needs it.
+spec fn Timeline.is_limited(self, slacks: [Micros?], service: Size, first: Size) -> Bool {
+  slacks[service] is none
+    or service == @graph.screen
+    or any later in first..slacks.size { @leaves_no_time(slacks, service, later) }
+}
+
+// Whether `need`, by using all of its slack, would use up all of `service`'s too.
+spec fn Timeline.leaves_no_time(self, slacks: [Micros?], need: Size, service: Size) -> Bool {
+  @graph.needs[service].has(need)
+    and slacks[service] is some(slack)
+    and slacks[need] is some(used)
+    and @ready_at[need] + used + @startups[service] == @ready_at[service] + slack
+}
+
+proof fn slack_is_exact(before: Timeline, late: Size, slacks: [Micros?]) {
+  require before.are_safe_slacks(slacks), late < slacks.size
+  require every service in 0..slacks.size { before.is_limited(slacks, service, 0) }
+  claim before.is_slack(late, slacks[late])
+
+  prove every after: Timeline {
+    if before.differs_only_in(late, after) and after.startups[late] >= before.startups[late] {
+      after.screen_ready_at()
+        == before.screen_ready_at()
+          + excess(after.startups[late] - before.startups[late], slacks[late])
+    }
+  } by {
+    delay_never_grows(before, after, late, slacks.size)
+    only_the_excess_overruns_slack(before, after, late, slacks, slacks.size)
+    overrun_reaches_the_screen(before, after, late, slacks)
+  }
+}
+
+// A service that's ready later than its slack allows delays the screen by at least the difference.
+proof fn overrun_reaches_the_screen(
+  before: Timeline,
+  after: Timeline,
+  service: Size,
+  slacks: [Micros?],
+) {
+  require before.are_safe_slacks(slacks), service < slacks.size, after.graph == before.graph
+  require every each in 0..slacks.size { before.is_limited(slacks, each, 0) }
+  require every each in 0..slacks.size { after.startups[each] >= before.startups[each] }
+  claim if slacks[service] is some(slack) {
+    after.screen_ready_at() - before.screen_ready_at()
+      >= after.ready_at[service] - before.ready_at[service] - slack
+  }
+
+  decreases slacks.size - service
+
+  prove every next in service + 1..slacks.size {
+    if before.leaves_no_time(slacks, service, next) and slacks[next] is some(slack) {
+      after.screen_ready_at() - before.screen_ready_at()
+        >= after.ready_at[next] - before.ready_at[next] - slack
+    }
+  } by {
+    overrun_reaches_the_screen(before, after, next, slacks)
+  }
+}
+
 pub proof fn slack_never_delays_the_screen(before: Timeline, after: Timeline, late: Size) {
   require is_late_within_slack(before, after, late, before.slacks())
   claim after.screen_ready_at() <= before.screen_ready_at()
 
-  lateness_stays_within_slack(before, after, late, before.slacks(), before.ready_at.size)
+  only_the_excess_overruns_slack(before, after, late, before.slacks(), before.ready_at.size)
 }
 
 // Whether two starts differ only in that `late` may take longer, by no more than its slack.
@@ -244,23 +325,24 @@ spec fn is_late_within_slack(
     }
 }
 
-proof fn lateness_stays_within_slack(
+proof fn only_the_excess_overruns_slack(
   before: Timeline,
   after: Timeline,
   late: Size,
   slacks: [Micros?],
   count: Size,
 ) {
-  require before.are_safe_slacks(slacks), is_late_within_slack(before, after, late, slacks)
+  require before.are_safe_slacks(slacks), before.differs_only_in(late, after)
   require count <= slacks.size
   claim every service in 0..min(count, late) { after.ready_at[service] <= before.ready_at[service] }
   claim every service in 0..count {
     if slacks[service] is some(slack) {
-      after.ready_at[service] <= before.ready_at[service] + slack
+      overrun = excess(after.startups[late] - before.startups[late], slacks[late])
+      after.ready_at[service] <= before.ready_at[service] + slack + overrun
     }
   }
 
   if count > 0 {
-    lateness_stays_within_slack(before, after, late, slacks, count - 1)
+    only_the_excess_overruns_slack(before, after, late, slacks, count - 1)
   }
 }
