@@ -1,6 +1,6 @@
 // Combines repeated starts. Chains, slack and savings are worked out for each start, and only then
 // averaged, since a timeline of mean startups could have a chain that no real start had.
-import ./breakdown { Breakdown, Micros }
+import ./breakdown { Breakdown, Micros, added_up }
 import ./plan { Plan }
 import ./timeline { Timeline }
 
@@ -25,8 +25,16 @@ pub data ServiceSummary {
 
 pub data Spread { least: Micros, mean: Micros, most: Micros }
 
+spec fn Spread.is_of(self, times: [Micros]) -> Bool {
+  times.has(@least)
+    and times.has(@most)
+    and (every time in times { @least <= time <= @most })
+    and @mean == times.sum() / times.size
+}
+
 fn Spread.of(times: [Micros]) -> Spread {
   require times.size > 0
+  claim result.is_of(times)
   claim if every time in times { time == 0 } { result == Spread { least: 0, mean: 0, most: 0 } }
 
   Spread {
@@ -42,39 +50,96 @@ type Analysis {
   timeline: Timeline,
   chain: List<Size>,
   slacks: List<Micros?>,
+  savings: List<Micros>,
 }
+  claim @timeline.startups == @startups.map(startup => added_up(startup))
+  claim @slacks.size == @startups.size and @savings.size == @startups.size
   claim @timeline.is_deciding_chain(@chain)
+  claim every service, slack in @slacks { @timeline.is_slack(service, slack) }
+  claim every service, saving in @savings { @timeline.is_direct_saving(service, saving) }
+  claim every service, saving in @savings { @chain.has(service) or saving == 0 }
 
 fn analyze(plan: Plan, startups: [Breakdown]) -> Analysis {
+  claim result.startups == startups and result.timeline.graph == plan.prerequisites
+
   measured = Timeline(plan.prerequisites, startups.map(startup => startup.total()))
   Analysis {
     startups,
     chain: measured.deciding_chain(),
     slacks: measured.slacks(),
+    savings: List.filled_by(startups.size, service => measured.direct_saving(service)),
     timeline: measured,
   }
+}
+
+fn analyze_each(plan: Plan, starts: [List<Breakdown>]) -> List<Analysis> {
+  claim result.size == starts.size
+  claim every at, start in result {
+    start.startups == starts[at] and start.timeline.graph == plan.prerequisites
+  }
+
+  starts.map(startups => analyze(plan, startups))
 }
 
 // Each start has a breakdown for each of the plan's services.
 pub fn summarize(plan: Plan, starts: [List<Breakdown>]) -> Summary {
   require starts.size > 0
+  claim result.starts == starts.size
+  claim result.screen == plan.services[plan.prerequisites.screen].name
+  claim result.screen_ready_at.is_of(
+    analyze_each(plan, starts).map(start => start.timeline.screen_ready_at())
+  )
+  claim are_rows_of(result.services, plan, analyze_each(plan, starts))
 
-  analyses = starts.map(startups => analyze(plan, startups))
-  services = List.filled_by(plan.services.size, service => {
-    summarize_service(plan.services[service].name, service, analyses)
-  })
-
+  analyses = analyze_each(plan, starts)
   Summary {
     screen: plan.services[plan.prerequisites.screen].name,
     starts: starts.size,
     screen_ready_at: Spread.of(analyses.map(start => start.timeline.screen_ready_at())),
     chains: count_chains(plan, analyses),
-    services: services.sorted_by(service => service.ready_at.mean),
+    services: summarize_services(plan, analyses),
   }
+}
+
+// Each service has a row, with its own name and its own figures, and there are no other rows.
+spec fn are_rows_of(rows: [ServiceSummary], plan: Plan, analyses: [Analysis]) -> Bool {
+  rows.size == plan.services.size
+    and (every number, service in plan.services {
+      any row in rows {
+        row.name == service.name and row.has_figures_of(number, analyses)
+      }
+    })
+    and every row in rows {
+      any number, service in plan.services {
+        row.name == service.name and row.has_figures_of(number, analyses)
+      }
+    }
+}
+
+fn summarize_services(plan: Plan, analyses: [Analysis]) -> List<ServiceSummary> {
+  claim are_rows_of(result, plan, analyses)
+
+  rows = List.filled_by(plan.services.size, service => {
+    summarize_service(plan.services[service].name, service, analyses)
+  })
+
+  rows.sorted_by(row => row.ready_at.mean)
+}
+
+spec fn ServiceSummary.has_figures_of(self, service: Size, analyses: [Analysis]) -> Bool {
+  opaque
+  if any start in analyses { service >= start.startups.size } { return false }
+  slacks = analyses.filter_map(start => start.slacks[service])
+  @ready_at.is_of(analyses.map(start => start.timeline.ready_at[service]))
+    and @mean_startup.is_mean_of(analyses.map(start => start.startups[service]))
+    and @starts_on_chain == analyses.count(start => start.chain.has(service))
+    and @direct_saving.is_of(analyses.map(start => start.savings[service]))
+    and if @slack is some(spread) { spread.is_of(slacks) } else { slacks.size == 0 }
 }
 
 fn summarize_service(name: Str, service: Size, analyses: [Analysis]) -> ServiceSummary {
   require analyses.size > 0
+  claim result.name == name and result.has_figures_of(service, analyses)
   claim if every start in analyses { not start.chain.has(service) } {
     result.direct_saving == Spread { least: 0, mean: 0, most: 0 }
   }
@@ -86,7 +151,7 @@ fn summarize_service(name: Str, service: Size, analyses: [Analysis]) -> ServiceS
     mean_startup: breakdown.mean(analyses.map(start => start.startups[service])),
     starts_on_chain: analyses.count(start => start.chain.has(service)),
     slack: if slacks.is_empty() { none } else { Spread.of(slacks) },
-    direct_saving: Spread.of(analyses.map(start => start.timeline.direct_saving(service))),
+    direct_saving: Spread.of(analyses.map(start => start.savings[service])),
   }
 }
 

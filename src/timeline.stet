@@ -12,8 +12,8 @@ pub data Prerequisites { needs: List<List<Size>>, screen: Size }
     }
 
 pub type Timeline {
-  graph: Prerequisites,
-  startups: List<Micros>,
+  pub readonly graph: Prerequisites,
+  pub readonly startups: List<Micros>,
   pub readonly ready_at: List<Micros>,
 }
   claim @startups.size == @graph.needs.size and @ready_at.size == @graph.needs.size
