@@ -38,11 +38,41 @@ pub Problem is Shown {
   }
 }
 
+// Whether each service's numbered prerequisites are the ones that its `after` names, in that order.
+pub spec fn Plan.numbers_match_names(self) -> Bool {
+  every number, needs in @prerequisites.needs {
+    are_names_of(@services[number].after, needs, @services)
+  }
+}
+
+pub spec fn are_names_of(names: [Text], numbers: [Size], services: [Service]) -> Bool {
+  names.size == numbers.size and every at, number in numbers {
+    number < services.size and names[at] == services[number].name
+  }
+}
+
 pub fn parse(source: [u8]) -> Plan {
-  listed = json.decode_strict<ServiceList>(source)
+  claim if succeeds { result.numbers_match_names() }
+
+  number_services(json.decode_strict<ServiceList>(source))
+}
+
+fn number_services(listed: ServiceList) -> Plan {
+  claim if succeeds {
+    result.numbers_match_names()
+      and result.services[result.prerequisites.screen].name == listed.screen
+      and every service in result.services { listed.services.has(service) }
+  }
+
   services = in_starting_order(listed.services)
   var numbers = Map<Text, Size>(), needs = List<List<Size>>()
   for number, service in services {
+    invariant every name, earlier in numbers { earlier < number and services[earlier].name == name }
+    invariant needs.size == number
+    invariant every earlier in 0..number {
+      are_names_of(services[earlier].after, needs[earlier], services)
+    }
+
     needs.push(service.after.map(need => numbers.get(need) else panic("prerequisites come first")))
     numbers[service.name] = number
   }
@@ -52,6 +82,10 @@ pub fn parse(source: [u8]) -> Plan {
 }
 
 fn in_starting_order(services: [Service]) -> List<Service> {
+  claim if succeeds {
+    every service in result { services.has(service) }
+  }
+
   var by_name = Map<Text, Service>()
   for service in services {
     if by_name.has(service.name) { fail Problem.repeated_name(service.name) }
