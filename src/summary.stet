@@ -1,8 +1,10 @@
 // Combines repeated starts. Chains, slack and savings are worked out for each start, and only then
 // averaged, since a timeline of mean startups could have a chain that no real start had.
 import ./breakdown { Breakdown, Micros, added_up }
-import ./plan { Plan }
+import ./plan { Plan, Service, are_names_of }
 import ./timeline { Timeline }
+
+part summary_lemmas
 
 pub data Summary {
   screen: Text,
@@ -90,14 +92,29 @@ pub fn summarize(plan: Plan, starts: [List<Breakdown>]) -> Summary {
     analyze_each(plan, starts).map(start => start.timeline.screen_ready_at())
   )
   claim are_rows_of(result.services, plan, analyze_each(plan, starts))
+  claim are_chains_of(result.chains, plan, analyze_each(plan, starts))
+
+  // Each chain can be followed in the user's list, from a service that needs nothing to the screen.
+  claim if plan.numbers_match_names() {
+    every chain in result.chains { is_listed_path(chain.services, plan.services, result.screen) }
+  }
+
+  // Nobody is sent to speed up a service whose name is in none of the chains.
+  claim every row in result.services {
+    if is_off_all(result.chains, row.name) { row.gets_no_credit() }
+  }
 
   analyses = analyze_each(plan, starts)
+  chains = count_chains(plan, analyses)
+  services = summarize_services(plan, analyses)
+  proof chains_follow_the_list(chains, plan, analyses)
+  proof rows_off_the_chains_save_nothing(services, chains, plan, analyses)
   Summary {
     screen: plan.services[plan.prerequisites.screen].name,
     starts: starts.size,
     screen_ready_at: Spread.of(analyses.map(start => start.timeline.screen_ready_at())),
-    chains: count_chains(plan, analyses),
-    services: summarize_services(plan, analyses),
+    chains,
+    services,
   }
 }
 
@@ -127,7 +144,6 @@ fn summarize_services(plan: Plan, analyses: [Analysis]) -> List<ServiceSummary> 
 }
 
 spec fn ServiceSummary.has_figures_of(self, service: Size, analyses: [Analysis]) -> Bool {
-  opaque
   if any start in analyses { service >= start.startups.size } { return false }
   slacks = analyses.filter_map(start => start.slacks[service])
   @ready_at.is_of(analyses.map(start => start.timeline.ready_at[service]))
@@ -155,9 +171,53 @@ fn summarize_service(name: Str, service: Size, analyses: [Analysis]) -> ServiceS
   }
 }
 
+spec fn is_off_all(chains: [Chain], name: Text) -> Bool {
+  every chain in chains { not chain.services.has(name) }
+}
+
+spec fn ServiceSummary.gets_no_credit(self) -> Bool {
+  @direct_saving == Spread { least: 0, mean: 0, most: 0 } and @starts_on_chain == 0
+}
+
+spec fn is_listed_path(names: [Text], services: [Service], screen: Str) -> Bool {
+  names.size > 0
+    and names[names.size - 1] == screen
+    and (any first in services { first.name == names[0] and first.after.size == 0 })
+    and every at in 1..names.size {
+      any later in services {
+        later.name == names[at] and any need in later.after { need == names[at - 1] }
+      }
+    }
+}
+
+// Each start's deciding chain is listed once, with how many starts it decided, and no other is.
+spec fn are_chains_of(chains: [Chain], plan: Plan, analyses: [Analysis]) -> Bool {
+  chains.sum(chain => chain.starts) == analyses.size
+    and (every start in analyses {
+      any chain in chains { are_names_of(chain.services, start.chain, plan.services) }
+    })
+    and every chain in chains {
+      any start in analyses {
+        are_names_of(chain.services, start.chain, plan.services)
+          and chain.starts == analyses.count(other => other.chain == start.chain)
+      }
+    }
+}
+
 fn count_chains(plan: Plan, analyses: [Analysis]) -> List<Chain> {
+  claim are_chains_of(result, plan, analyses)
+
   var counts = Map<List<Size>, Int>()
-  for start in analyses { counts.increment(start.chain) }
+  for at, start in analyses {
+    invariant counts.values().sum() == at
+    invariant every earlier in analyses[..at] { counts.has(earlier.chain) }
+    invariant every chain, starts in counts {
+      starts > 0 and starts == analyses[..at].count(earlier => earlier.chain == chain)
+    }
+
+    counts.increment(start.chain)
+  }
+
   chains = counts.map((chain, starts) => {
     Chain { services: chain.map(service => copy plan.services[service].name), starts }
   })
