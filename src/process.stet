@@ -3,7 +3,7 @@ import exec
 import sockets
 import system
 import tasks
-import ./breakdown { Breakdown }
+import ./breakdown { Breakdown, added_up }
 import ./notify { NotifySocket }
 import ./output { Output }
 import ./plan { Service }
@@ -96,6 +96,11 @@ pub fn launch(service: Service) -> ServiceProcess {
 // Samples the main thread until the ready signal. The startup is counted from `released_at`, when
 // the service's last prerequisite was ready.
 pub fn ServiceProcess.profile(edit self, released_at: MonotonicTime, timing: Timing) -> Ready {
+  claim if succeeds { last ServiceProcess.becomes_ready returned true }
+  claim if succeeds {
+    added_up(result.startup) == (result.at - released_at).micros()
+  }
+
   // This keeps the process in /proc after it exits.
   Exec.defer_reaping(@child, true)
   var recording = Recorder(timing.interval.micros())
@@ -118,6 +123,11 @@ pub fn ServiceProcess.profile(edit self, released_at: MonotonicTime, timing: Tim
 
 // Returns as soon as the service is ready. Fails if its process has ended without being ready.
 fn ServiceProcess.becomes_ready(edit self, limit: Duration) -> Bool {
+  claim if succeeds and result {
+    ServiceProcess.hears_announcement returned true
+      or (@signal is :exit and exec.wait_for_end returned :exited(0))
+  }
+
   child = @child.id()
   (has_announced, ending) = tasks.limit_waits(limit, () => {
     tasks.race(() => @hears_announcement(), () => exec.wait_for_end(child))

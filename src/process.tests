@@ -30,6 +30,12 @@ test "a marker is found in the middle of long output, just before an exit" {
   expect profile_script(:prints("up"), script).total() == 7000
 }
 
+test "a marker that's longer than the kept output is found in pieces" {
+  half = "x".repeat(3000)
+  script = Script { steps: [:stdout("<{half}"), :sleep(33ms), :stdout("{half}>"), :sleep(1h)] }
+  expect profile_script(:prints("<{half}{half}>"), script).total() == 33_000
+}
+
 test "an exit is no substitute for the marker" {
   expect profile_script(:prints("up"), Script {}) fails NotReady { reason: :exited(0), .. }
 }

@@ -11,12 +11,23 @@ shared port Progress = ReadyTimes { mark_ready, released_at, is_complete }
 type ReadyTimes { began_at: MonotonicTime, count: Size, ready_at: Map<Size, MonotonicTime> = Map() }
 
 fn ReadyTimes.mark_ready(edit self, service: Size, at: MonotonicTime) {
+  claim @ready_at.get(service) == at
+  claim every other: Size {
+    other == service or @ready_at.get(other) == (old @ready_at).get(other)
+  }
+
   @ready_at[service] = at
   progress_made.wake_all()
 }
 
 // When the last of these prerequisites was ready, or none if one of them isn't yet.
 fn ReadyTimes.released_at(self, needs: [Size]) -> MonotonicTime? {
+  claim (result is not none) == every need in needs { @ready_at.has(need) }
+  claim if result is some(time) {
+    (every need in needs { @ready_at.get(need) is some(at) and at <= time })
+      and (time == @began_at or any need in needs { @ready_at.get(need) == time })
+  }
+
   var latest = @began_at
   for need in needs { latest = max(latest, try @ready_at.get(need)) }
   latest
@@ -27,6 +38,12 @@ fn ReadyTimes.is_complete(self) -> Bool { @ready_at.size == @count }
 // Returns each service's startup, once all have been ready and have been stopped. If one doesn't
 // become ready, this stops the others and fails.
 pub fn measure(plan: Plan, timing: Timing) -> List<Breakdown> {
+  claim never uses process.launch except [run_reset, run_service]
+  claim never uses Progress.mark_ready except [run_service]
+  claim if succeeds {
+    result.size == plan.services.size and run_service never failed
+  }
+
   if plan.reset is some(command) { run_reset(command, timing) }
   with Progress = ReadyTimes { began_at: Clock.monotonic(), count: plan.services.size } {
     tasks.map_index(plan.services.size, service => run_service(plan, service, timing))
@@ -40,6 +57,27 @@ fn run_reset(command: CommandLine, timing: Timing) {
 }
 
 fn run_service(plan: Plan, service: Size, timing: Timing) -> Breakdown {
+  // It's launched only once all of its prerequisites are ready, and is timed from then.
+  claim before process.launch(launched) {
+    launched == plan.services[service]
+      and Progress.released_at(plan.prerequisites.needs[service]) returned some(_)
+  }
+
+  claim before ServiceProcess.profile(_, since, _) {
+    any Progress.released_at(asked) returned time {
+      asked == plan.prerequisites.needs[service] and time == since
+    }
+  }
+
+  // It releases others, and counts as measured, only once it's ready itself.
+  claim before Progress.mark_ready(marked, at) {
+    marked == service and any ServiceProcess.profile(_, _, _) returned seen { seen.at == at }
+  }
+
+  claim if succeeds {
+    any ServiceProcess.profile(_, _, _) returned seen { seen.startup == result }
+  }
+
   needs = plan.prerequisites.needs[service]
   :ok(released_at) = progress_made.wait_for_item(() => Progress.released_at(needs))
     else fail process.NotReady { service: plan.services[service].name, reason: :interrupted }

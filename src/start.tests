@@ -81,3 +81,44 @@ test "whatever else fails, a prerequisite that's never ready holds back the scre
 
   expect not launched().contains("screen")
 }
+
+// Startups take a few ticks, so that ties are common. Each bit of `needs` is an earlier service.
+const tick = 4ms
+type Ticks = Int where 0 <= it <= 3
+data DrawnService { needs: u8, ticks: Ticks }
+
+test "whatever the prerequisites, each launch is at the last one's ready signal" (
+  drawn: [DrawnService; 5],
+) {
+  sim.set_max_delay(0ms)
+  var services = List<Service>(), needs = List<List<Size>>(), launch_ticks = List<Int>()
+  for number, service in drawn {
+    services.push(daemon("s{number}", tick * service.ticks))
+    needs.push([])
+    for need in 0..number {
+      if ((service.needs >> need) & 1) == 1 { needs[number].push(need) }
+    }
+
+    launch_ticks.push(
+      needs[number].map(need => launch_ticks[need] + drawn[need].ticks).max() else 0
+    )
+  }
+
+  listed = Plan { services, prerequisites: Prerequisites { needs, screen: 0 } }
+  (startups, _) = tasks.all(
+    () => measure(listed, usual_timing),
+    () => {
+      _ = tasks.sleep(tick / 2)
+      for now in 0..=drawn.sum(service => service.ticks) {
+        for number, due in launch_ticks {
+          expect Exec.calls.count(words => words[0] == "s{number}")
+            == if due <= now { 1 } else { 0 }
+        }
+
+        _ = tasks.sleep(tick)
+      }
+    },
+  )
+  expect startups.map(startup => startup.total())
+    == drawn.map(service => (tick * service.ticks).micros())
+}
