@@ -1,7 +1,9 @@
 import exec { FakeExec, Orphan }
+import sim
 
-test "leftovers are stopped, by force if need be, and earlier children are spared"
-    with Exec = FakeExec.new() {
+with Exec = FakeExec.new()
+
+test "leftovers are stopped, by force if need be, and earlier children are spared" {
   Exec.orphans.push(Orphan { pid: 10, is_running: true })
   tracked = Leftovers.track()
   Exec.orphans.push(Orphan { pid: 11, is_running: true })
@@ -11,4 +13,18 @@ test "leftovers are stopped, by force if need be, and earlier children are spare
   expect Exec.orphans.map(orphan => (orphan.pid, orphan.is_running)) == [(10, true)]
   expect Exec.signal_adopted.calls.map(call => (call.args.pid, call.args.kind))
     == [(11, :term), (12, :term), (12, :kill)]
+}
+
+test "a leftover that keeps coming back fails the cleanup" {
+  sim.set_max_delay(0ms)
+  tracked = Leftovers.track()
+  expect tasks.cancel_when(() => tracked.stop_all(), respawn) fails CleanupError.still_running(_)
+}
+
+fn respawn() {
+  for pid in 11..10_000 {
+    Exec.orphans.retain(orphan => orphan.is_running)
+    Exec.orphans.push(Orphan { pid, is_running: true })
+    if tasks.sleep(poll_interval / 2) is not :woke { return }
+  }
 }

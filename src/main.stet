@@ -30,23 +30,36 @@ type StartCount = Int where it >= 1
 type Period = Duration where it > 0s, "must be more than 0s"
 
 fn measure_starts(services: Plan, options: Options) -> List<List<Breakdown>> {
+  claim if succeeds { result.size == options.starts }
+
   timing = Timing { interval: options.interval, timeout: options.timeout }
   strays = Leftovers.track()
   var starts = List<List<Breakdown>>()
   for number in 1..=options.starts {
     if Terminal.is_terminal(:error) { Log.line("start {number} of {options.starts}") }
-
-    // The start is isolated so that even a panic in it leaves nothing running.
-    startups = tasks.isolated(() => start.measure(services, timing)) catch e {
-      strays.stop_all() catch also { Log.line("whylate: {also}") }
-      fail e
-    }
-
-    strays.stop_all()
-    starts.push(startups)
+    starts.push(measure_and_clean_up(services, timing, strays))
   }
 
   starts
+}
+
+fn measure_and_clean_up(services: Plan, timing: Timing, strays: Leftovers) -> List<Breakdown> {
+  // However the start ends, the cleanup follows it.
+  claim Leftovers.stop_all called
+  claim before start.measure(_, _) { not Leftovers.stop_all called }
+  claim if succeeds {
+    Leftovers.stop_all returned _
+      and any start.measure(measured, _) returned times { measured == services and times == result }
+  }
+
+  // The start is isolated so that even a panic in it leaves nothing running.
+  startups = tasks.isolated(() => start.measure(services, timing)) catch e {
+    strays.stop_all() catch also { Log.line("whylate: {also}") }
+    fail e
+  }
+
+  strays.stop_all()
+  startups
 }
 
 fn explain(failure: NotReady) {
@@ -57,6 +70,18 @@ fn explain(failure: NotReady) {
 }
 
 fn main() -> u8 {
+  claim never uses start.measure except [measure_and_clean_up]
+
+  // There's a report only if every start and its cleanup succeeded, and it's about those starts.
+  claim before Console.print(_) { summary.summarize returned _ }
+  claim before summary.summarize(summarized, times) {
+    measure_and_clean_up never failed
+      and (any plan.parse(_) returned parsed { parsed == summarized })
+      and any measure_starts(started, _) returned all_times {
+        started == summarized and all_times == times
+      }
+  }
+
   options = cli.read<Options>("whylate") catch e { return cli.report(e) }
   source = io.read(options.services.path()) catch e { return io.report(2, "whylate: {e}") }
   services = plan.parse(source) catch e { return io.report(2, "whylate: {options.services}: {e}") }

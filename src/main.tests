@@ -114,6 +114,17 @@ test "a panic during a start leaves no report, and no daemon" {
   })
 }
 
+test "a failed cleanup ends the run before the next start, with no report" {
+  with_scooter(() => {
+    profiler = start_command("scooter.json")
+    _ = tasks.sleep(50ms)
+    Exec.adopted.answer_next(:failed(:busy))
+    expect profiler.wait_for_exit(1m) == 1
+    expect profiler.stdout() == "" and Exec.calls.size == 4
+    expect profiler.stderr().starts_with("whylate: can't keep track of the services' processes")
+  })
+}
+
 test "a wrong option or list launches nothing" {
   with_scooter(() => {
     write_file("cycle.json", scooter.replace(`"after": ["bus"]`, `"after": ["radio"]`))
