@@ -69,6 +69,8 @@ fn number_services(listed: ServiceList) -> Plan {
   for number, service in services {
     invariant every name, earlier in numbers { earlier < number and services[earlier].name == name }
     invariant needs.size == number
+
+    // This is `numbers_match_names`, for the services so far.
     invariant every earlier in 0..number {
       are_names_of(services[earlier].after, needs[earlier], services)
     }

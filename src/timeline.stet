@@ -190,7 +190,6 @@ pub fn Timeline.slacks(self) -> List<Micros?> {
     for at, need in @graph.needs[service] {
       invariant slacks.size == @ready_at.size and slacks[@graph.screen] == 0
       invariant slacks[service] == slack
-      invariant every each in 0..slacks.size { @is_limited(slacks, each, service) }
 
       invariant every earlier in @graph.needs[service][..at] {
         @leaves_time(slacks, earlier, service)
