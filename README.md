@@ -90,15 +90,30 @@ Only the main thread is sampled, so a wrapper script should `exec` its service. 
 the machine too. On a small one, or with hundreds of services starting at once, raise `--interval`.
 
 ## What's proved
+Of the figures that the report is printed from, whatever times were measured:
 - A service's categories, with unexplained time, add up exactly to its startup time: in each start,
-  in the mean and after rounding. Turning those figures into text is only tested.
-- Each start's chain runs from a service with no prerequisites to the screen. Each link is a
-  prerequisite that was ready last, and the chain's startups add up to the screen's time.
-- A service outside every deciding chain gets no direct saving, in a start or across starts. The
-  size of the other savings is only tested, against a model that lists every path.
-- In a start, one service running late by no more than its slack doesn't delay the screen. That it
-  could have no more slack is only tested, against the same model.
+  in the mean and after rounding. Each category's mean is off by less than a microsecond, and
+  rounding moves it by less than 0.1 ms.
+- The chains are a deciding chain of each start and no others, each with the number of starts that
+  had it. A chain follows the `after` lists from a service with no prerequisites to the screen. Each
+  link is a prerequisite that was ready last, and the chain's startups add up to the screen's time.
+- A service whose name is in none of the chains gets no saving. In a start, each saving is exactly
+  what the screen would gain if that service took no time and the others took as long as they did.
+- In a start, one service running late by no more than its slack doesn't delay the screen, and any
+  more delays it by the excess. No delay of one that's "not needed" reaches the screen.
+- Each service that was started has a row, with the least and the mean of its own figures.
 
-Those proofs take the measured times and the numbered prerequisites as given. Reading the list,
-matching names to numbers, launching in order, timing, choosing a category, refusing a failed start
-and stopping every process are only tested, with fakes in src/ and real processes in test/.
+Of the run:
+- A service is launched only after each of its prerequisites is marked ready, and is timed from the
+  last of those marks. It's marked only after its announcement was heard, or for `"exit"`, after it
+  exited with 0.
+- Every start is followed by the cleanup. There's a report only if all the starts and their cleanups
+  succeeded, and it's made from those starts.
+
+These are only tested, with fakes in src/ and real processes in test/:
+- Reading the JSON, refusing a cycle, and keeping each service once when the list is put in order.
+- Recognizing an announcement, and launching without delay.
+- Reading the clock and /proc, and dividing blocked time into storage, sleep and unexplained.
+- The order of the chains and the rows, and turning the figures into text.
+- That the cleanup really stops every process, after a signal or a panic too. It doesn't run after
+  SIGKILL, or another signal that the profiler can't catch, which NOTES.md lists.
