@@ -2,7 +2,7 @@ import exec { FakeExec, FakeStreams, Script, Scripts }
 import sim
 import ./fake_machine
 import ./plan { Service }
-import ./timeline { Prerequisites }
+import ./timeline { Prerequisites, Timeline }
 
 with Exec, Scripts = FakeExec.new(),
   Net = FakeStreams.new(),
@@ -121,4 +121,46 @@ test "whatever the prerequisites, each launch is at the last one's ready signal"
   )
   expect startups.map(startup => startup.total())
     == drawn.map(service => (tick * service.ticks).micros())
+}
+
+const launch_time = 1ms
+
+// A real launch holds up the whole profiler. This clock does that for each fake one, when it's next
+// read, and notes when the launch was.
+shared type LaunchClock { launched_at: List<MonotonicTime> = [] }
+
+LaunchClock is Clock {
+  fn monotonic(edit self) -> MonotonicTime {
+    while @launched_at.size < Exec.calls.size {
+      @launched_at.push(Clock.monotonic())
+      sim.block_core(launch_time)
+    }
+
+    Clock.monotonic()
+  }
+
+  forward now, monotonic_micros
+}
+
+test "however many launches are due, a ready signal is timed within a few of them" (
+  drawn: [DrawnService; 20],
+) with Clock = LaunchClock {} {
+  sim.set_max_delay(0ms)
+  services = List.filled_by(drawn.size, number => daemon("s{number}", tick * drawn[number].ticks))
+
+  // Each needs one of the first two services or nothing, so they're released in crowds.
+  needs: List<List<Size>> = List.filled_by(drawn.size, number => {
+    need = drawn[number].needs % 4
+    if need < min(number, 2) { [need] } else { [] }
+  })
+
+  prerequisites = Prerequisites { needs, screen: 0 }
+  began_at = Clock.monotonic()
+  startups = measure(Plan { services, prerequisites }, usual_timing)
+  measured = Timeline(prerequisites, startups.map(startup => startup.total()))
+  for number, ready_at in measured.ready_at {
+    launch = Exec.calls.find(["s{number}"]) else panic("it was launched")
+    announced_at = Clock.launched_at[launch] - began_at + tick * drawn[number].ticks
+    expect 0 <= ready_at - announced_at.micros() <= (launch_time * 4).micros()
+  }
 }
