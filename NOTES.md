@@ -33,7 +33,8 @@
 - Chains, slack and savings are worked out for each start, and then averaged. Times are rounded down
   to 0.1 ms, and a category may be rounded up instead so that its row adds up.
 - A ready signal is timed when the profiler receives it. Services that are released together are
-  launched one after another, and the profiler receives nothing meanwhile.
+  launched one after another, in about a millisecond each. Ready signals are received between
+  launches, but sampling waits until the launches that are due are over.
 - If the profiler goes over two intervals without a sample, blocked time in the excess is
   unexplained, unless the thread is known to have stayed in one wait.
 - One failed start or `reset` ends the run with no report, and shows the last 2 KB of that command's

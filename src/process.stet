@@ -9,6 +9,7 @@ import ./output { Output }
 import ./plan { Service }
 import ./recorder { Recorder }
 import ./threads
+import ./turns
 
 // How long a process has to clean up, between SIGTERM and SIGKILL.
 pub const grace = 2s
@@ -59,6 +60,12 @@ pub type ServiceProcess {
 }
 
 pub fn launch(service: Service) -> ServiceProcess {
+  turns.take_turn(() => launch_now(service)) catch tasks.CancelReason(_) {
+    fail NotReady { service: service.name, reason: :interrupted }
+  }
+}
+
+fn launch_now(service: Service) -> ServiceProcess {
   signal: Signal = match service.ready {
     :notify => :notify(NotifySocket.open() catch e {
       fail NotReady { service: service.name, reason: :no_socket(e) }
@@ -106,7 +113,7 @@ pub fn ServiceProcess.profile(edit self, released_at: MonotonicTime, timing: Tim
   var recording = Recorder(timing.interval.micros())
   deadline = @launched_at + timing.timeout
   loop {
-    is_ready = @becomes_ready(min(timing.interval, deadline - Clock.monotonic()))
+    is_ready = @becomes_ready(timing.interval, deadline)
     if tasks.is_canceled() { fail @not_ready(:interrupted) }
     now = Clock.monotonic()
     age = now - @launched_at
@@ -121,16 +128,21 @@ pub fn ServiceProcess.profile(edit self, released_at: MonotonicTime, timing: Tim
   }
 }
 
-// Returns as soon as the service is ready. Fails if its process has ended without being ready.
-fn ServiceProcess.becomes_ready(edit self, limit: Duration) -> Bool {
+// Returns true as soon as the service is ready, or false at the deadline or when a sample is due.
+// Fails if its process has ended without being ready.
+fn ServiceProcess.becomes_ready(edit self, interval: Duration, deadline: MonotonicTime) -> Bool {
   claim if succeeds and result {
     ServiceProcess.hears_announcement returned true
       or (@signal is :exit and exec.wait_for_end returned :exited(0))
   }
 
   child = @child.id()
-  (has_announced, ending) = tasks.limit_waits(limit, () => {
-    tasks.race(() => @hears_announcement(), () => exec.wait_for_end(child))
+  (has_announced, ending, _) = tasks.limit_waits(deadline - Clock.monotonic(), () => {
+    tasks.race(
+      () => @hears_announcement(),
+      () => exec.wait_for_end(child),
+      () => wait_for_sample(interval),
+    )
   })
 
   if has_announced { return true }
@@ -145,6 +157,11 @@ fn ServiceProcess.becomes_ready(edit self, limit: Duration) -> Bool {
 
   if tasks.limit_waits(read_after_exit, () => @hears_announcement()) { return true }
   fail @not_ready(reason)
+}
+
+// Launches go first, since a round of samples between each two would make the last ones very late.
+fn wait_for_sample(interval: Duration) {
+  if tasks.sleep(interval) is :woke { turns.give_way() }
 }
 
 // Waits for the service to announce that it's ready. Returns false if the wait is cut short.

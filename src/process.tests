@@ -1,10 +1,13 @@
 import exec { FakeExec, FakeStreams, Script, Scripts }
+import semaphore
 import sim
 import ./fake_machine
 import ./plan { ReadySignal }
+import ./turns { Turns }
 
 with Exec, Scripts = FakeExec.new(),
   Net = FakeStreams.new(),
+  Turns = semaphore.Semaphore.new(1),
   Fs, Disk, FileInfo, FileControl = fake_machine.disk_with_proc()
 
 fn profile_script(ready: ReadySignal, script: Script) -> Breakdown {

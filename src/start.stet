@@ -1,8 +1,10 @@
 // One start of all the services. Each has a task, which launches it, profiles it and stops it.
+import semaphore
 import tasks
 import ./breakdown { Breakdown }
 import ./plan { CommandLine, Plan, Service }
 import ./process { Ready, ServiceProcess, Timing }
+import ./turns { Turns }
 
 const progress_made = tasks.Notify.new()
 
@@ -44,9 +46,11 @@ pub fn measure(plan: Plan, timing: Timing) -> List<Breakdown> {
     result.size == plan.services.size and run_service never failed
   }
 
-  if plan.reset is some(command) { run_reset(command, timing) }
-  with Progress = ReadyTimes { began_at: Clock.monotonic(), count: plan.services.size } {
-    tasks.map_index(plan.services.size, service => run_service(plan, service, timing))
+  with Turns = semaphore.Semaphore.new(1) {
+    if plan.reset is some(command) { run_reset(command, timing) }
+    with Progress = ReadyTimes { began_at: Clock.monotonic(), count: plan.services.size } {
+      tasks.map_index(plan.services.size, service => run_service(plan, service, timing))
+    }
   }
 }
 
