@@ -114,6 +114,24 @@ test "a panic during a start leaves no report, and no daemon" {
   })
 }
 
+test "during a start, each orphan that exits is reaped, and the others run on" (
+  is_running: [Bool; 8],
+) {
+  with_scooter(() => {
+    profiler = start_command("scooter.json -n 1")
+    for at, runs_on in is_running {
+      _ = tasks.sleep(10ms)
+      Exec.orphans.push(Orphan { pid: 10 + at, is_running: runs_on })
+      if not runs_on { profiler.signal(:chld) }
+      _ = tasks.sleep(10ms)
+      expect Exec.orphans.all(orphan => orphan.is_running)
+      expect Exec.orphans.size == is_running[..at + 1].count(each => each)
+    }
+
+    expect profiler.wait_for_exit(1m) == 0
+  })
+}
+
 test "a failed cleanup ends the run before the next start, with no report" {
   with_scooter(() => {
     profiler = start_command("scooter.json")
