@@ -40,6 +40,7 @@
 - One failed start or `reset` ends the run with no report, and shows the last 2 KB of that command's
   output. Output is otherwise dropped.
 - A service that fails after it was ready gets a warning, and the start still counts.
+- A service's orphans become the profiler's children, and each is reaped as soon as it exits.
 - After a start, all services get SIGTERM together, and SIGKILL two seconds later. The rest of a
   service's process group is killed as soon as the service has exited.
 - A signal that would end the profiler first stops the services in that way, and leaves no report.

@@ -1,6 +1,7 @@
 // Stops the processes that outlive their service, such as a daemon that has left its process group.
 // They would skew the next start.
 import exec
+import sockets
 import system
 import tasks
 import ./process { grace }
@@ -26,6 +27,22 @@ pub type Leftovers { inherited: List<Int> }
 pub fn Leftovers.track() -> Leftovers {
   if Exec.adopt_orphans() is :failed(cause) { fail CleanupError.untracked(cause) }
   Leftovers { inherited: adopted() }
+}
+
+// Runs `work`, and meanwhile reaps each orphan that exits, as init would. A service may be waiting
+// for one to go.
+pub fn while_reaping<R: Owned, E>(work: fn() -> R fails E) -> R {
+  sockets.receive_signals([:chld], exits => tasks.cancel_when(work, () => {
+    while exits.next() is not none { reap_orphans() }
+  }))
+}
+
+// `Exec.reap` would stop at a service that has exited. If one is missed here, `stop_all` gets it.
+fn reap_orphans() {
+  :ok(pids) = Exec.unreaped() else return
+  for pid in pids {
+    if Exec.take_adopted(pid) is :ok(orphan) { _ = exec.wait_for_end(orphan) }
+  }
 }
 
 // Sends each SIGTERM, and then SIGKILL. It works after Ctrl-C too.

@@ -37,7 +37,7 @@ fn measure_starts(services: Plan, options: Options) -> List<List<Breakdown>> {
   var starts = List<List<Breakdown>>()
   for number in 1..=options.starts {
     if Terminal.is_terminal(:error) { Log.line("start {number} of {options.starts}") }
-    starts.push(measure_and_clean_up(services, timing, strays))
+    starts.push(leftovers.while_reaping(() => measure_and_clean_up(services, timing, strays)))
   }
 
   starts
