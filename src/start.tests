@@ -63,6 +63,18 @@ test "a failed service stops the others, and what needs it is never launched" {
   expect Exec.signals.count(signal => signal == :term) == 3
 }
 
+test "the service that timed out is named, even if another fails while it's being stopped" {
+  services = scooter()
+  Exec.register("maps", Script { steps: [:sleep(24h)], ignores_signals: true })
+  Exec.register("bus", Script { steps: [:sleep(700ms), :stdout("up"), :sleep(24h)] })
+  Exec.register("radio", Script { code: 7, steps: [:sleep(700ms)] })
+  expect measure(services, Timing { interval: 100ms, timeout: 1s }) fails process.NotReady {
+    service: "maps",
+    reason: :timed_out(_),
+    ..,
+  }
+}
+
 test "a service that ignores SIGTERM is killed" {
   services = scooter()
   Exec.register("bus", Script { steps: [:stdout("up"), :sleep(24h)], ignores_signals: true })
