@@ -135,6 +135,28 @@ test "whatever the prerequisites, each launch is at the last one's ready signal"
     == drawn.map(service => (tick * service.ticks).micros())
 }
 
+test "the first failure ends the whole start, however slowly its services stop" (
+  is_stubborn: [Bool; 3],
+) {
+  sim.set_max_delay(0ms)
+  services = scooter()
+
+  // The maps exit or time out within a second. The radio would do so after them.
+  scripts: List<(Text, List<exec.ScriptStep>)> = [
+    ("maps", [:sleep(each(900ms, 24h))]),
+    ("bus", [:sleep(700ms), :stdout("up"), :sleep(24h)]),
+    ("radio", [:sleep(each(700ms, 24h))]),
+  ]
+  for at, (name, steps) in scripts {
+    Exec.register(name, Script { code: 1, steps, ignores_signals: is_stubborn[at] })
+  }
+
+  began_at = Clock.monotonic()
+  timing = Timing { interval: 100ms, timeout: 1s }
+  expect measure(services, timing) fails process.NotReady { service: "maps", .. }
+  expect Clock.monotonic() - began_at <= timing.timeout + process.grace
+}
+
 const launch_time = 1ms
 
 // A real launch holds up the whole profiler. This clock does that for each fake one, when it's next
