@@ -37,8 +37,8 @@
   launches, but sampling waits until the launches that are due are over.
 - If the profiler goes over two intervals without a sample, blocked time in the excess is
   unexplained, unless the thread is known to have stayed in one wait.
-- One failed start or `reset` ends the run with no report, and shows the last 2 KB of that command's
-  output. Output is otherwise dropped.
+- The first service or `reset` that fails ends the run with no report, and the last 2 KB of its
+  output are shown. Output is otherwise dropped.
 - A service that fails after it was ready gets a warning, and the start still counts.
 - A service's orphans become the profiler's children, and each is reaped as soon as it exits.
 - After a start, all services get SIGTERM together, and SIGKILL two seconds later. The rest of a

@@ -3,7 +3,7 @@ import semaphore
 import tasks
 import ./breakdown { Breakdown }
 import ./plan { CommandLine, Plan, Service }
-import ./process { Ready, ServiceProcess, Timing }
+import ./process { NotReady, ServiceProcess, Timing }
 import ./turns { Turns }
 
 const progress_made = tasks.Notify.new()
@@ -37,6 +37,17 @@ fn ReadyTimes.released_at(self, needs: [Size]) -> MonotonicTime? {
 
 fn ReadyTimes.is_complete(self) -> Bool { @ready_at.size == @count }
 
+// A task stops its service before it fails, so the first to fail may only have been interrupted.
+shared port Failure = FirstFailure { note, first }
+
+type FirstFailure { failure: NotReady? = none }
+
+fn FirstFailure.note(edit self, failure: NotReady) {
+  if @failure is none { @failure = failure }
+}
+
+fn FirstFailure.first(self) -> NotReady? { @failure }
+
 // Returns each service's startup, once all have been ready and have been stopped. If one doesn't
 // become ready, this stops the others and fails.
 pub fn measure(plan: Plan, timing: Timing) -> List<Breakdown> {
@@ -46,18 +57,25 @@ pub fn measure(plan: Plan, timing: Timing) -> List<Breakdown> {
     result.size == plan.services.size and run_service never failed
   }
 
-  with Turns = semaphore.Semaphore.new(1) {
+  with Turns = semaphore.Semaphore.new(1), Failure = FirstFailure {} {
     if plan.reset is some(command) { run_reset(command, timing) }
     with Progress = ReadyTimes { began_at: Clock.monotonic(), count: plan.services.size } {
-      tasks.map_index(plan.services.size, service => run_service(plan, service, timing))
+      tasks.map_index(plan.services.size, service => run_service(plan, service, timing)) catch e {
+        fail Failure.first() else e
+      }
     }
   }
 }
 
 fn run_reset(command: CommandLine, timing: Timing) {
-  (finished, _) =
-    bring_up(Service { name: "reset", command, ready: :exit }, Clock.monotonic(), timing)
-  finished.stop()
+  began_at = Clock.monotonic()
+  var running = process.launch(Service { name: "reset", command, ready: :exit })
+  _ = running.profile(began_at, timing) catch e {
+    running.stop()
+    fail e
+  }
+
+  running.stop()
 }
 
 fn run_service(plan: Plan, service: Size, timing: Timing) -> Breakdown {
@@ -84,9 +102,17 @@ fn run_service(plan: Plan, service: Size, timing: Timing) -> Breakdown {
 
   needs = plan.prerequisites.needs[service]
   :ok(released_at) = progress_made.wait_for_item(() => Progress.released_at(needs))
-    else fail process.NotReady { service: plan.services[service].name, reason: :interrupted }
+    else fail NotReady { service: plan.services[service].name, reason: :interrupted }
 
-  var (running, ready) = bring_up(plan.services[service], released_at, timing)
+  var running = process.launch(plan.services[service])
+  ready = running.profile(released_at, timing) catch e {
+    // The start ends before the service is stopped, which takes time and may make others fail.
+    if e.reason is not :interrupted { Failure.note(e) }
+    tasks.cancel_siblings()
+    running.stop()
+    fail e
+  }
+
   Progress.mark_ready(service, ready.at)
   tasks.cancel_when(
     () => running.keep_listening(),
@@ -94,18 +120,4 @@ fn run_service(plan: Plan, service: Size, timing: Timing) -> Breakdown {
   )
   running.stop()
   ready.startup
-}
-
-fn bring_up(
-  service: Service,
-  released_at: MonotonicTime,
-  timing: Timing,
-) -> (ServiceProcess, Ready) {
-  var running = process.launch(service)
-  ready = running.profile(released_at, timing) catch e {
-    running.stop()
-    fail e
-  }
-
-  (running, ready)
 }
