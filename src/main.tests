@@ -207,3 +207,11 @@ test "a service that fails after it was ready gets a warning" {
     }
   })
 }
+
+test "a screen that fails as it announces gets a warning" {
+  with_scooter(() => {
+    Exec.register("dashboard", Script { code: 3, steps: [:sleep(1s), :stdout("up")] })
+    expect run_command("scooter.json -n 1").stderr
+      == "whylate: warning: dashboard failed after it was ready\n"
+  })
+}
