@@ -215,3 +215,15 @@ test "a screen that fails as it announces gets a warning" {
       == "whylate: warning: dashboard failed after it was ready\n"
   })
 }
+
+test "whichever service exits as it announces, there's one warning if it failed, and else none" {
+  name = each("bus", "dashboard", "radio")
+  script = Script { code: each(0, 1), steps: [:sleep(each(0s, 7ms, 1s)), :stdout("up")] }
+  with_scooter(() => {
+    Exec.register(name, script)
+    run = run_command("scooter.json -n 1")
+    warning = "whylate: warning: {name} failed after it was ready\n"
+    expect run.exit_code == 0
+    expect run.stderr == if script.code == 0 { "" } else { warning }
+  })
+}
