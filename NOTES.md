@@ -39,7 +39,8 @@
   unexplained, unless the thread is known to have stayed in one wait.
 - The first service or `reset` that fails ends the run with no report, and the last 2 KB of its
   output are shown. Output is otherwise dropped.
-- A service that fails after it was ready gets a warning, and the start still counts.
+- A service that fails after it was ready, and before the start is over, gets a warning. The start
+  still counts.
 - A service's orphans become the profiler's children, and each is reaped as soon as it exits.
 - After a start, all services get SIGTERM together, and SIGKILL two seconds later. The rest of a
   service's process group is killed as soon as the service has exited.

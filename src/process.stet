@@ -178,17 +178,29 @@ fn ServiceProcess.hears_announcement(edit self) -> Bool {
 pub fn ServiceProcess.keep_listening(edit self) {
   child = @child.id()
   name = copy @name
+  had_ended = Exec.has_ended(child)
   _ = tasks.all(
     () => {
       while @hears_announcement() and tasks.yield_now() {}
     },
     () => {
-      ending = exec.wait_for_end(child)
-      if ending is not :exited(0) | :timed_out and not tasks.is_canceled() {
+      if fails_by_itself(child, had_ended) {
         Log.line("whylate: warning: {name} failed after it was ready")
       }
     },
   )
+}
+
+// Waits for the process to end. An end that comes after a cancel doesn't count, since it may be
+// because another service was stopped.
+fn fails_by_itself(child: exec.ChildId, had_ended: Bool) -> Bool {
+  ending = if had_ended {
+    as_cleanup(() => exec.wait_for_end(child))
+  } else {
+    exec.wait_for_end(child)
+  }
+
+  ending is not :exited(0) | :timed_out and (had_ended or not tasks.is_canceled())
 }
 
 pub fn ServiceProcess.stop(take self) {
