@@ -1,15 +1,40 @@
 #!/usr/bin/env python3
-"""Checks that a service can finish shutting down, however much it has to say."""
+"""Checks that a service can finish shutting down, whatever it has to say and however a start ends."""
+import json
 import os
-from profiling import profile, python, service
-
-SERVER = """
 import signal
+import subprocess
+from pathlib import Path
+from profiling import python, service
+
+# At SIGTERM, this prints more than a pipe holds, and sends more messages than a socket holds.
+SERVER = """
+import signal, socket
 signal.pthread_sigmask(signal.SIG_BLOCK, [signal.SIGTERM])
-print("up", flush=True)
+notify = socket.socket(socket.AF_UNIX, socket.SOCK_DGRAM)
+notify.connect(os.environ["NOTIFY_SOCKET"].replace("@", "\\0"))
+notify.send(b"{message}")
+open("running", "w")
 signal.sigwait([signal.SIGTERM])
-print("x" * 200_000, flush=True)
+for _ in range(600):
+    notify.send(b"STOPPING=1")
+    print("x" * 1000, flush=True)
 open("saved", "w")
 """
-profile("server", [service("server", python(SERVER), ready={"prints": "up"})], "--starts", "1")
-assert os.path.exists("saved")
+
+for message, ending, code in [
+    ("READY=1", "exit 0", 0),
+    ("READY=1", "exit 3", 1),
+    ("STATUS=loading", "exit 3", 1),
+    ("READY=1", "kill -TERM $PPID; sleep 60", -signal.SIGTERM),
+    ("STATUS=loading", "kill -TERM $PPID; sleep 60", -signal.SIGTERM),
+]:
+    services = [
+        service("server", python(SERVER.format(message=message)), ready="notify"),
+        service("screen", ["sh", "-c", f"until rm running; do sleep 0.01; done; {ending}"]),
+    ]
+    Path("services.json").write_text(json.dumps({"screen": "screen", "services": services}))
+    run = subprocess.run([os.environ["PROGRAM"], "services.json", "--starts", "1"])
+    assert run.returncode == code, (message, ending, run.returncode)
+    assert Path("saved").exists(), f"the server didn't finish, after {message} and {ending}"
+    Path("saved").unlink()
