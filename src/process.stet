@@ -173,16 +173,19 @@ fn ServiceProcess.hears_announcement(edit self) -> Bool {
   }
 }
 
-// Keeps reading from a service that's ready, so that it never blocks, until the task is canceled.
+// Reads all that the service prints or sends, so that it never blocks, until the task is canceled.
+fn ServiceProcess.drain(edit self) {
+  while @hears_announcement() and tasks.yield_now() {}
+}
+
+// Keeps reading from a service that's ready, until the task is canceled.
 // A crash meanwhile leaves its own startup valid, but may change the others', so it's logged.
 pub fn ServiceProcess.keep_listening(edit self) {
   child = @child.id()
   name = copy @name
   had_ended = Exec.has_ended(child)
   _ = tasks.all(
-    () => {
-      while @hears_announcement() and tasks.yield_now() {}
-    },
+    () => @drain(),
     () => {
       if fails_by_itself(child, had_ended) {
         Log.line("whylate: warning: {name} failed after it was ready")
@@ -205,7 +208,8 @@ fn fails_by_itself(child: exec.ChildId, had_ended: Bool) -> Bool {
 
 pub fn ServiceProcess.stop(take self) {
   Exec.defer_reaping(@child, false)
-  _ = exec.stop(@child, :term, grace)
+  child = @child.id()
+  as_cleanup(() => tasks.cancel_when(() => @drain(), () => { _ = exec.stop(child, :term, grace) }))
 }
 
 fn ServiceProcess.not_ready(self, take reason: Reason) -> NotReady {
