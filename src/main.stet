@@ -32,6 +32,13 @@ type Period = Duration where it > 0s, "must be more than 0s"
 fn measure_starts(services: Plan, options: Options) -> List<List<Breakdown>> {
   claim if succeeds { result.size == options.starts }
 
+  // Each start counts once.
+  claim if succeeds {
+    measure_and_clean_up never failed
+      and measure_and_clean_up.calls.size == result.size
+      and every at, times in result { measure_and_clean_up.calls[at].result == times }
+  }
+
   timing = Timing { interval: options.interval, timeout: options.timeout }
   strays = Leftovers.track()
   var starts = List<List<Breakdown>>()
@@ -74,6 +81,10 @@ fn main() -> u8 {
 
   // There's a report only if every start and its cleanup succeeded, and it's about those starts.
   claim before Console.print(_) { summary.summarize returned _ }
+  claim before report.render(shown) {
+    any summary.summarize(_, _) returned figures { figures == shown }
+  }
+
   claim before summary.summarize(summarized, times) {
     measure_and_clean_up never failed
       and (any plan.parse(_) returned parsed { parsed == summarized })

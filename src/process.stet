@@ -60,6 +60,8 @@ pub type ServiceProcess {
 }
 
 pub fn launch(service: Service) -> ServiceProcess {
+  claim before launch_now(launched) { launched == service }
+
   turns.take_turn(() => launch_now(service)) catch tasks.CancelReason(_) {
     fail NotReady { service: service.name, reason: :interrupted }
   }
@@ -104,6 +106,14 @@ fn launch_now(service: Service) -> ServiceProcess {
 // the service's last prerequisite was ready.
 pub fn ServiceProcess.profile(edit self, released_at: MonotonicTime, timing: Timing) -> Ready {
   claim if succeeds { last ServiceProcess.becomes_ready returned true }
+
+  // The time is read once the signal has been heard, and not before.
+  claim if succeeds {
+    after ServiceProcess.becomes_ready(_, _, _) returned true {
+      any Clock.monotonic() returned time { time == result.at }
+    }
+  }
+
   claim if succeeds {
     added_up(result.startup) == (result.at - released_at).micros()
   }

@@ -1,4 +1,5 @@
 // One start of all the services. Each has a task, which launches it, profiles it and stops it.
+import exec
 import semaphore
 import tasks
 import ./breakdown { Breakdown }
@@ -52,9 +53,17 @@ fn FirstFailure.first(self) -> NotReady? { @failure }
 // become ready, this stops the others and fails.
 pub fn measure(plan: Plan, timing: Timing) -> List<Breakdown> {
   claim never uses process.launch except [run_reset, run_service]
+  claim never uses exec.start except [process.launch]
   claim never uses Progress.mark_ready except [run_service]
   claim if succeeds {
     result.size == plan.services.size and run_service never failed
+  }
+
+  // No service is given another's times.
+  claim if succeeds {
+    every service, startup in result {
+      any run_service(_, ran, _) returned times { ran == service and times == startup }
+    }
   }
 
   with Turns = semaphore.Semaphore.new(1), Failure = FirstFailure {} {

@@ -88,6 +88,7 @@ pub fn Timeline.deciding_chain(self) -> List<Size> {
 
   // The chain accounts for all of the wait for the screen.
   claim result.sum(service => @startups[service]) == @ready_at[@graph.screen]
+  claim result.sum(service => @startups[service]) == @screen_ready_at()
 
   var chain: List<Size> = [@graph.screen]
   while last_ready(@graph.needs[chain[0]], @ready_at) is some(need) {
