@@ -8,7 +8,21 @@
   this would free for the others is indirect, and is never credited.
 - **Is a service's startup counted from its launch?** It's counted from the moment that its last
   prerequisite was ready, so that a chain's startups add up to the screen's time. The profiler's
-  own delay in launching it is unexplained time.
+  own delay in launching it is unexplained time. So a quick service that's launched behind hundreds
+  of others can decide the chain, and its saving then includes that delay. Counting from the launch
+  would avoid that, but the report would no longer be of the start that happened.
+- **Should a start count if the profiler was paused or held up?** Today it does. After Ctrl-Z, all
+  the signals that came meanwhile get nearly the same time, so the chain may be wrong. The pause
+  shows as unexplained time. The alternative is to warn, or to repeat that start.
+- **Who may announce for a service?** Today any local process can send to its notify socket, and an
+  announcement counts until 100 ms after the service's own process has exited, even with an error.
+  So a daemon that forks and announces later than that fails the start. The alternatives are to
+  check the sender, and to wait for the timeout after an exit with 0.
+- **Should the rest of a service's process group get time to stop?** Today it doesn't, so a server
+  that a script started without `exec` can be killed before it has saved its state. Waiting for it
+  could add two seconds between starts.
+- **May `reset` leave a daemon running?** Today one that has left its process group runs until the
+  end of that start, which suits a remount but could skew the times. It could be stopped first.
 - **Must rule 7 hold for the signals that Stet can't catch?** Today it doesn't. SIGABRT, SIGBUS,
   SIGFPE, SIGILL, SIGSEGV, SIGSTKFLT, SIGSYS, SIGTRAP and signals 32 and 33 act as SIGKILL does.
   Covering them would take a second process that supervises the profiler.
@@ -23,7 +37,8 @@
 5. No service is launched before all of its prerequisites are ready.
 6. A start in which a service never became ready is never reported as a measurement.
 7. Nothing that a start launched is still running when the next begins, or when the profiler exits.
-   If the profiler gets SIGKILL, only the services' own processes die with it.
+   If the profiler gets SIGKILL, only the services' own processes die with it, and not those that
+   have changed their user.
 
 ## Other rules
 - A start lasts until every service is ready, including those that the screen doesn't need. Their
@@ -47,4 +62,5 @@
 - A signal that would end the profiler first stops the services in that way, and leaves no report.
   A second Ctrl-C doesn't cut that short. A signal that was ignored at startup stays ignored.
 - The notify socket refuses file descriptors. On a kernel that enforces that, `systemd-notify`
-  delivers its message but then exits with an error, unless it has `--no-block`.
+  delivers its message but then exits with an error, unless it has `--no-block`. Stet has no way to
+  accept them on a datagram socket.

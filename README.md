@@ -73,8 +73,12 @@ Commands run with your rights, in the current folder, without a shell. `reset` i
 untimed before each start. Without one that drops the page cache, starts are warm, and show less
 storage time than a real boot would.
 
+A command can't use the terminal, so sudo mustn't need a password. Its output is a pipe, so it has
+to flush the TEXT that it prints. `systemd-notify` needs `--no-block`.
+
 The options are `--starts` (3), `--interval` between samples (5ms) and `--timeout` for each service
-(60s). The exit code is 1 if a start fails, and 2 for a wrong option or list.
+(60s). The exit code is 1 if a start fails, 2 for a wrong option or list, and 101 if the report
+can't be written.
 
 ## What the categories mean
 
@@ -88,6 +92,8 @@ The options are `--starts` (3), `--interval` between samples (5ms) and `--timeou
 
 Only the main thread is sampled, so a wrapper script should `exec` its service. The profiler shares
 the machine too. On a small one, or with hundreds of services starting at once, raise `--interval`.
+Launches go one at a time, and a service's wait for its own counts toward its startup and its
+saving. So don't trust a chain whose services' time is mostly unexplained.
 
 ## What's proved
 Of the figures that the report is printed from, whatever times were measured:
@@ -106,13 +112,15 @@ Of the figures that the report is printed from, whatever times were measured:
 Of the run:
 - A service is launched only after each of its prerequisites is marked ready, and is timed from the
   last of those marks. It's marked only after its announcement was heard, or for `"exit"`, after it
-  exited with 0.
+  exited with 0, and with a time that was read after that.
 - Every start is followed by the cleanup. There's a report only if all the starts and their cleanups
-  succeeded, and it's made from those starts.
+  succeeded, and it's made from those starts. Each counts once, with each service's own times.
 
 These are only tested, with fakes in src/ and real processes in test/:
 - Reading the JSON, refusing a cycle, and keeping each service once when the list is put in order.
-- Recognizing an announcement, and launching without delay.
+- Recognizing an announcement, hearing it promptly, and launching without delay.
+- Naming the service that failed first, and warning of one that failed after it was ready.
+- Reaping orphans during a start, and reading from a service while it stops.
 - Reading the clock and /proc, and dividing blocked time into storage, sleep and unexplained.
 - The order of the chains and the rows, and turning the figures into text.
 - That the cleanup really stops every process, after a signal or a panic too. It doesn't run after
