@@ -3,11 +3,15 @@ import json
 import os
 import subprocess
 import sys
+import tempfile
+import time
 from collections import namedtuple
 from decimal import Decimal
+from pathlib import Path
 
 Times = namedtuple("Times", "startup computing queueing storage sleep unexplained")
 Report = namedtuple("Report", "screen_ms chains times savings")
+Run = namedtuple("Run", "code output errors seconds folder")
 
 
 def service(name, command, after=(), ready="exit"):
@@ -16,6 +20,18 @@ def service(name, command, after=(), ready="exit"):
 
 def python(code):
     return [sys.executable, "-S", "-c", "import os, time\n" + code]
+
+
+def run(services, *options, files={}, reset=None):
+    """Runs the profiler in a new folder that has these files. The last service is the screen."""
+    folder = Path(tempfile.mkdtemp(dir="."))
+    listed = {"screen": services[-1]["name"], "services": services, "reset": reset}
+    for name, text in {**files, "services.json": json.dumps(listed)}.items():
+        (folder / name).write_text(text)
+    command = [os.environ["PROGRAM"], "services.json", *options]
+    began_at = time.monotonic()
+    ended = subprocess.run(command, cwd=folder, capture_output=True, text=True)
+    return Run(ended.returncode, ended.stdout, ended.stderr, time.monotonic() - began_at, folder)
 
 
 def profile(screen, services, *options):
