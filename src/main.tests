@@ -101,7 +101,7 @@ test "Ctrl-C or another fatal signal stops the services, and leaves no report" {
   })
 }
 
-test "a panic during a start leaves no report, and no daemon" {
+test "a panic during a start stops its services as usual, and leaves no report and no daemon" {
   sim.allow_panics(1)
   with_scooter(() => {
     profiler = start_command("scooter.json")
@@ -111,6 +111,7 @@ test "a panic during a start leaves no report, and no daemon" {
     expect profiler.wait_for_exit(1m) == 1
     expect profiler.stdout() == "" and profiler.stderr().contains("the start was abandoned")
     expect Exec.orphans.is_empty()
+    expect Exec.signals.count(signal => signal == :term) == Exec.calls.size
   })
 }
 

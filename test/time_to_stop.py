@@ -1,0 +1,83 @@
+#!/usr/bin/env python3
+"""Checks that a process gets one SIGTERM and time to stop, and is then gone, wherever it is among
+a start's processes and however the start ends."""
+import signal
+import sys
+from concurrent.futures import ThreadPoolExecutor
+from pathlib import Path
+from profiling import run, service
+
+# To save, this needs time, a helper that isn't disturbed, and more output than a pipe holds.
+SERVER = """
+import os, signal, time
+signal.signal(signal.SIGTERM, signal.SIG_DFL)
+signal.pthread_sigmask(signal.SIG_BLOCK, [signal.SIGTERM])
+with open("pid", "w") as file: file.write(str(os.getpid()))
+signal.sigwait([signal.SIGTERM])
+signal.pthread_sigmask(signal.SIG_UNBLOCK, [signal.SIGTERM])
+if os.system("sleep 0.5 && seq 100000") == 0: open("saved", "w")
+time.sleep({lingers})
+"""
+AWAIT_SERVER = "until [ -s pid ]; do sleep 0.02; done"
+
+# Each of these runs its arguments.
+WRAPPERS = {
+    "script": '"$@"; exit $?',
+    "stubborn": 'trap "" TERM; "$@"; exit $?',
+    "orphaning": '("$@" &); exec sleep 60',
+    "detaching": 'setsid "$@" & exec sleep 60',
+    "leaving": '("$@" & exec setsid sleep 60) & exec sleep 60',
+    "pausing": f'"$@" & {AWAIT_SERVER}; kill -STOP $!; : > placed; exec sleep 60',
+    "at_sigterm": """trap '"$@" & exit' TERM; : > placed; while :; do sleep 0.05; done""",
+}
+PLACES = [
+    [],
+    ["script"],
+    ["stubborn"],
+    ["orphaning"],
+    ["leaving"],
+    ["pausing"],
+    ["at_sigterm"],
+    ["detaching"],
+    ["detaching", "script"],
+    ["detaching", "stubborn", "pausing"],
+    ["detaching", *["stubborn"] * 6],
+    ["stubborn", "detaching", "detaching"],
+]
+ENDINGS = {"exit 0": 0, "exit 3": 1, "kill -TERM $PPID; sleep 60": -signal.SIGTERM}
+
+
+def find_harm(launcher, place, ending, lingers):
+    command = [word for wrapper in place for word in ["sh", wrapper]]
+    command += [sys.executable, "-S", "server.py"]
+    wait = AWAIT_SERVER
+    if {"pausing", "at_sigterm"} & set(place):
+        wait = "until [ -e placed ]; do sleep 0.02; done"
+    in_background = ["sh", "-c", f'"$@" & {wait}', "sh", *command]
+    in_foreground = ["sh", "-c", 'echo up; exec "$@"', "sh", *command]
+    services = {
+        "service": [service("db", in_foreground, ready={"prints": "up"})],
+        "exited service": [service("db", in_background)],
+        "reset": [],
+    }[launcher]
+
+    ran = run(
+        [*services, service("ui", ["sh", "-c", f"{wait}; {ending}"])], "-n", "1",
+        files={**WRAPPERS, "server.py": SERVER.format(lingers=lingers)},
+        reset=in_background if launcher == "reset" else None,
+    )
+    if not (ran.folder / "saved").exists():
+        return "it couldn't save"
+    if Path("/proc", (ran.folder / "pid").read_text()).exists():
+        return "it's still running"
+    if ran.code != ENDINGS[ending]:
+        return f"the profiler exited with {ran.code}: {ran.errors}"
+
+
+cases = [("service", place, ending, 0) for place in PLACES for ending in ENDINGS]
+cases += [("service", place, "exit 0", 60) for place in PLACES]
+cases += [(by, place, "exit 0", 0) for place in PLACES for by in ["exited service", "reset"]]
+with ThreadPoolExecutor(8) as pool:
+    harms = pool.map(lambda case: find_harm(*case), cases)
+failures = [f"{case}: {harm}" for case, harm in zip(cases, harms) if harm]
+assert not failures, "\n".join([f"{len(failures)} of {len(cases)} cases failed", *failures])
