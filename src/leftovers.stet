@@ -1,10 +1,13 @@
-// Stops the processes that outlive their service, such as a daemon that has left its process group.
-// They would skew the next start.
+// Stops what a start leaves running, which would skew the next: first the services' process groups,
+// and then the rest, such as a daemon that has left its group.
 import exec
 import sockets
 import system
 import tasks
-import ./process { grace }
+import ./process { Launched }
+
+// How long a process has to clean up, between SIGTERM and SIGKILL.
+pub const grace = 2s
 
 const poll_interval = 5ms
 
@@ -45,8 +48,32 @@ fn reap_orphans() {
   }
 }
 
-// Sends each SIGTERM, and then SIGKILL. It works after Ctrl-C too.
+// The daemons go last, since a service may need one in order to save its state.
 pub fn Leftovers.stop_all(self) {
+  stop_groups()
+  while_stopping(() => @stop_orphans())
+}
+
+// Stops the process group of each command that has been launched.
+pub fn stop_groups() {
+  while_stopping(() => {
+    _ = tasks.map(Launched.children(), child => {
+      _ = Exec.signal(child, :term, true)
+      _ = tasks.limit_waits(grace, () => exec.wait_for_end(child))
+      _ = Exec.signal(child, :kill, true)
+      Exec.defer_reaping(child, false)
+      _ = tasks.limit_waits(grace, () => exec.wait_for_end(child))
+    })
+  })
+}
+
+// Runs `work` to its end even after Ctrl-C, and lets the processes print meanwhile.
+fn while_stopping<E>(work: fn() fails E) {
+  tasks.uncanceled(forever, () => process.while_draining(work))
+}
+
+// Sends each SIGTERM, and then SIGKILL.
+fn Leftovers.stop_orphans(self) {
   began_at = Clock.monotonic()
   var asked = Set<Int>()
   loop {
@@ -62,7 +89,7 @@ pub fn Leftovers.stop_all(self) {
       if waited >= grace { _ = Exec.signal_adopted(pid, :kill) }
     }
 
-    _ = tasks.uncanceled(grace, () => tasks.sleep(poll_interval))
+    _ = tasks.sleep(poll_interval)
   }
 
   while Exec.reap() is :exited(_, _) | :killed(_, _) {}

@@ -1,7 +1,7 @@
-import exec { FakeExec, Orphan }
+import exec { FakeExec, FakeStreams, Orphan, Scripts }
 import sim
 
-with Exec = FakeExec.new()
+with Exec, Scripts = FakeExec.new(), Net = FakeStreams.new(), Launched = process.Launches()
 
 test "leftovers are stopped, by force if need be, and earlier children are spared" {
   Exec.orphans.push(Orphan { pid: 10, is_running: true })

@@ -5,7 +5,7 @@ import tasks
 import ./breakdown { Breakdown }
 import ./leftovers { CleanupError, Leftovers }
 import ./plan { Plan }
-import ./process { NotReady, Timing }
+import ./process { Launched, Launches, NotReady, Timing }
 import ./report
 import ./signals
 import ./start
@@ -59,14 +59,16 @@ fn measure_and_clean_up(services: Plan, timing: Timing, strays: Leftovers) -> Li
       and any start.measure(measured, _) returned times { measured == services and times == result }
   }
 
-  // The start is isolated so that even a panic in it leaves nothing running.
-  startups = tasks.isolated(() => start.measure(services, timing)) catch e {
-    strays.stop_all() catch also { Log.line("whylate: {also}") }
-    fail e
-  }
+  with Launched = Launches() {
+    // The start is isolated so that even a panic in it leaves nothing running.
+    startups = tasks.isolated(() => start.measure(services, timing)) catch e {
+      strays.stop_all() catch also { Log.line("whylate: {also}") }
+      fail e
+    }
 
-  strays.stop_all()
-  startups
+    strays.stop_all()
+    startups
+  }
 }
 
 fn explain(failure: NotReady) {
@@ -98,7 +100,7 @@ fn main() -> u8 {
   services = plan.parse(source) catch e { return io.report(2, "whylate: {options.services}: {e}") }
 
   // A signal cancels the start, which then needs long enough to stop its services.
-  (measured, received) = signals.until_fatal(process.grace * 4, () => {
+  (measured, received) = signals.until_fatal(leftovers.grace * 4, () => {
     some(measure_starts(services, options)) catch e {
       match e {
         NotReady(failure) => if not tasks.is_canceled() { explain(failure) }

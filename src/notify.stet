@@ -6,7 +6,7 @@ const max_message_bytes = 65536
 
 // Each launch has a socket of its own, so any process of the service can send the message, and one
 // that's left over from an earlier start can't.
-pub type NotifySocket { socket: net.Socket, pub readonly address: Text }
+pub type NotifySocket { pub readonly socket: net.Socket, pub readonly address: Text }
 
 // The address is an abstract one. That leaves no file behind, and a service that has changed its
 // user can still reach it.
@@ -22,10 +22,10 @@ pub fn NotifySocket.open() -> NotifySocket {
 }
 
 // Returns true at the next READY=1, or false if the wait is cut short.
-pub fn NotifySocket.receive_ready(self) -> Bool {
+pub fn receive_ready(socket: net.Socket) -> Bool {
   loop {
     var message = List<u8>()
-    match Datagrams.receive_local(@socket, edit message, max_message_bytes) {
+    match Datagrams.receive_local(socket, edit message, max_message_bytes) {
       :ok(_) => if says_ready(message) { return true }
       :timed_out | :canceled => return false
       :failed(_) | :malformed => panic("a bound Unix datagram socket can always receive")

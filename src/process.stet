@@ -1,5 +1,6 @@
-// One service's process, from its launch until it's stopped.
+// Launches a service's process, and listens to it.
 import exec
+import net
 import sockets
 import system
 import tasks
@@ -10,9 +11,6 @@ import ./plan { Service }
 import ./recorder { Recorder }
 import ./threads
 import ./turns
-
-// How long a process has to clean up, between SIGTERM and SIGKILL.
-pub const grace = 2s
 
 // How long to go on reading after an exit, for a ready signal that was sent just before it.
 const read_after_exit = 100ms
@@ -49,15 +47,43 @@ pub Reason is Shown {
 }
 
 // What the profiler listens to for a service's ready signal.
-type Signal = notify(NotifySocket) | exit | prints(Text)
+type Signal = notify(socket: net.SocketId, address: Text) | exit | prints(Text)
 
 pub type ServiceProcess {
   name: Text,
   signal: Signal,
-  child: exec.Child,
+  child: exec.ChildId,
   output: Output,
   launched_at: MonotonicTime,
 }
+
+// Owns a start's processes and their sockets until its cleanup is over. Dropping a Child, as a
+// panic would, kills its whole group and closes the pipe that its daemons print to.
+pub shared port Launched = Launches { keep_socket, keep_child, add, children, processes }
+
+pub type Launches {
+  kept_sockets: List<NotifySocket> = [],
+  kept_children: List<exec.Child> = [],
+  added: List<ServiceProcess> = [],
+}
+
+pub fn Launches.new() -> Launches { Launches {} }
+
+fn Launches.keep_socket(edit self, take opened: NotifySocket) -> Signal {
+  signal: Signal = :notify(opened.socket.id(), opened.address)
+  @kept_sockets.push(opened)
+  signal
+}
+
+fn Launches.keep_child(edit self, take child: exec.Child) -> exec.ChildId {
+  id = child.id()
+  @kept_children.push(child)
+  id
+}
+
+fn Launches.add(edit self, take running: ServiceProcess) { @added.push(running) }
+fn Launches.children(self) -> List<exec.ChildId> { @kept_children.map(child => child.id()) }
+fn Launches.processes(self) -> List<ServiceProcess> { @added }
 
 pub fn launch(service: Service) -> ServiceProcess {
   claim before launch_now(launched) { launched == service }
@@ -69,7 +95,7 @@ pub fn launch(service: Service) -> ServiceProcess {
 
 fn launch_now(service: Service) -> ServiceProcess {
   signal: Signal = match service.ready {
-    :notify => :notify(NotifySocket.open() catch e {
+    :notify => Launched.keep_socket(NotifySocket.open() catch e {
       fail NotReady { service: service.name, reason: :no_socket(e) }
     })
     :exit => :exit
@@ -77,8 +103,8 @@ fn launch_now(service: Service) -> ServiceProcess {
   }
 
   // If the profiler has a NOTIFY_SOCKET of its own, no service should send to it.
-  variable = if signal is :notify(socket) {
-    exec.any_env("NOTIFY_SOCKET", socket.address)
+  variable = if signal is :notify(_, address) {
+    exec.any_env("NOTIFY_SOCKET", address)
   } else {
     exec.unset("NOTIFY_SOCKET")
   }
@@ -93,13 +119,15 @@ fn launch_now(service: Service) -> ServiceProcess {
 
   launched_at = Clock.monotonic()
   child = match exec.start(exec.any_program(service.command[0], service.command[1..]), options) {
-    :started(started) => started
+    :started(started) => Launched.keep_child(started)
     :not_runnable => fail NotReady { service: service.name, reason: :not_a_program }
     :failed(cause) => fail NotReady { service: service.name, reason: :not_launched(cause) }
   }
 
   pipe = Exec.stream(child, :output) else panic("the output is a pipe")
-  ServiceProcess { name: service.name, signal, child, output: Output(pipe), launched_at }
+  running = ServiceProcess { name: service.name, signal, child, output: Output(pipe), launched_at }
+  Launched.add(copy running)
+  running
 }
 
 // Samples the main thread until the ready signal. The startup is counted from `released_at`, when
@@ -146,7 +174,7 @@ fn ServiceProcess.becomes_ready(edit self, interval: Duration, deadline: Monoton
       or (@signal is :exit and exec.wait_for_end returned :exited(0))
   }
 
-  child = @child.id()
+  child = @child
   (has_announced, ending, _) = tasks.limit_waits(deadline - Clock.monotonic(), () => {
     tasks.race(
       () => @hears_announcement(),
@@ -177,7 +205,8 @@ fn wait_for_sample(interval: Duration) {
 // Waits for the service to announce that it's ready. Returns false if the wait is cut short.
 fn ServiceProcess.hears_announcement(edit self) -> Bool {
   match @signal {
-    :notify(socket) => tasks.race(() => @output.read_until(none), () => socket.receive_ready()).1
+    :notify(socket, _) =>
+      tasks.race(() => @output.read_until(none), () => notify.receive_ready(socket)).1
     :exit => @output.read_until(none)
     :prints(marker) => @output.read_until(marker)
   }
@@ -191,7 +220,7 @@ fn ServiceProcess.drain(edit self) {
 // Keeps reading from a service that's ready, until the task is canceled.
 // A crash meanwhile leaves its own startup valid, but may change the others', so it's logged.
 pub fn ServiceProcess.keep_listening(edit self) {
-  child = @child.id()
+  child = @child
   name = copy @name
   had_ended = Exec.has_ended(child)
   _ = tasks.all(
@@ -216,10 +245,13 @@ fn fails_by_itself(child: exec.ChildId, had_ended: Bool) -> Bool {
   ending is not :exited(0) | :timed_out and (had_ended or not tasks.is_canceled())
 }
 
-pub fn ServiceProcess.stop(take self) {
-  Exec.defer_reaping(@child, false)
-  child = @child.id()
-  as_cleanup(() => tasks.cancel_when(() => @drain(), () => { _ = exec.stop(child, :term, grace) }))
+// Runs `work`, and meanwhile reads from the processes that were launched before it.
+pub fn while_draining<R: Any, E>(work: fn() -> R fails E) -> R {
+  tasks.cancel_when(work, () => {
+    var launched = Launched.processes()
+    tasks.each(edit launched, (_, edit running) => running.drain())
+    _ = tasks.sleep(forever)  // There may be none, and returning would cancel the work.
+  })
 }
 
 fn ServiceProcess.not_ready(self, take reason: Reason) -> NotReady {

@@ -7,6 +7,7 @@ import ./turns { Turns }
 
 with Exec, Scripts = FakeExec.new(),
   Net = FakeStreams.new(),
+  Launched = Launches(),
   Turns = semaphore.Semaphore.new(1),
   Fs, Disk, FileInfo, FileControl = fake_machine.disk_with_proc()
 

@@ -1,8 +1,9 @@
-// One start of all the services. Each has a task, which launches it, profiles it and stops it.
+// One start of all the services. Each has a task, which launches it and profiles it.
 import exec
 import semaphore
 import tasks
 import ./breakdown { Breakdown }
+import ./leftovers
 import ./plan { CommandLine, Plan, Service }
 import ./process { NotReady, ServiceProcess, Timing }
 import ./turns { Turns }
@@ -38,19 +39,8 @@ fn ReadyTimes.released_at(self, needs: [Size]) -> MonotonicTime? {
 
 fn ReadyTimes.is_complete(self) -> Bool { @ready_at.size == @count }
 
-// A task stops its service before it fails, so the first to fail may only have been interrupted.
-shared port Failure = FirstFailure { note, first }
-
-type FirstFailure { failure: NotReady? = none }
-
-fn FirstFailure.note(edit self, failure: NotReady) {
-  if @failure is none { @failure = failure }
-}
-
-fn FirstFailure.first(self) -> NotReady? { @failure }
-
-// Returns each service's startup, once all have been ready and have been stopped. If one doesn't
-// become ready, this stops the others and fails.
+// Returns each service's startup once all are ready, or fails as soon as one doesn't become ready.
+// Either way, it leaves them running.
 pub fn measure(plan: Plan, timing: Timing) -> List<Breakdown> {
   claim never uses process.launch except [run_reset, run_service]
   claim never uses exec.start except [process.launch]
@@ -66,12 +56,13 @@ pub fn measure(plan: Plan, timing: Timing) -> List<Breakdown> {
     }
   }
 
-  with Turns = semaphore.Semaphore.new(1), Failure = FirstFailure {} {
+  with Turns = semaphore.Semaphore.new(1) {
     if plan.reset is some(command) { run_reset(command, timing) }
     with Progress = ReadyTimes { began_at: Clock.monotonic(), count: plan.services.size } {
-      tasks.map_index(plan.services.size, service => run_service(plan, service, timing)) catch e {
-        fail Failure.first() else e
-      }
+      // `reset` may have left a daemon that prints.
+      process.while_draining(() => {
+        tasks.map_index(plan.services.size, service => run_service(plan, service, timing))
+      })
     }
   }
 }
@@ -79,12 +70,8 @@ pub fn measure(plan: Plan, timing: Timing) -> List<Breakdown> {
 fn run_reset(command: CommandLine, timing: Timing) {
   began_at = Clock.monotonic()
   var running = process.launch(Service { name: "reset", command, ready: :exit })
-  _ = running.profile(began_at, timing) catch e {
-    running.stop()
-    fail e
-  }
-
-  running.stop()
+  _ = running.profile(began_at, timing)
+  leftovers.stop_groups()
 }
 
 fn run_service(plan: Plan, service: Size, timing: Timing) -> Breakdown {
@@ -114,19 +101,11 @@ fn run_service(plan: Plan, service: Size, timing: Timing) -> Breakdown {
     else fail NotReady { service: plan.services[service].name, reason: :interrupted }
 
   var running = process.launch(plan.services[service])
-  ready = running.profile(released_at, timing) catch e {
-    // The start ends before the service is stopped, which takes time and may make others fail.
-    if e.reason is not :interrupted { Failure.note(e) }
-    tasks.cancel_siblings()
-    running.stop()
-    fail e
-  }
-
+  ready = running.profile(released_at, timing)
   Progress.mark_ready(service, ready.at)
   tasks.cancel_when(
     () => running.keep_listening(),
     () => { _ = progress_made.wait_until(() => Progress.is_complete()) },
   )
-  running.stop()
   ready.startup
 }

@@ -2,6 +2,7 @@ import exec { FakeExec, FakeStreams, Script, Scripts }
 import sim
 import ./fake_machine
 import ./plan { Service }
+import ./process { Launched, Launches }
 import ./timeline { Prerequisites, Timeline }
 
 with Exec, Scripts = FakeExec.new(),
@@ -9,6 +10,18 @@ with Exec, Scripts = FakeExec.new(),
   Fs, Disk, FileInfo, FileControl = fake_machine.disk_with_proc()
 
 const usual_timing = Timing { interval: 10ms, timeout: 1h }
+
+fn measure_and_stop(services: Plan, timing: Timing) -> List<Breakdown> {
+  with Launched = Launches() {
+    startups = measure(services, timing) catch e {
+      leftovers.stop_groups()
+      fail e
+    }
+
+    leftovers.stop_groups()
+    startups
+  }
+}
 
 fn daemon(name: Str, startup: Duration) -> Service {
   Exec.register(name, Script { steps: [:sleep(startup), :stdout("up"), :sleep(24h)] })
@@ -34,7 +47,7 @@ test "a service is launched when its last prerequisite is ready, and all stay up
   sim.set_max_delay(0ms)
   services = scooter()
   (startups, _) = tasks.all(
-    () => measure(services, usual_timing),
+    () => measure_and_stop(services, usual_timing),
     () => {
       _ = tasks.sleep(24ms)
       expect launched() == "bus maps"
@@ -53,7 +66,7 @@ test "a service is launched when its last prerequisite is ready, and all stay up
 test "a failed service stops the others, and what needs it is never launched" {
   services = scooter()
   Exec.register("maps", Script { code: 1, steps: [:sleep(80ms)] })
-  expect measure(services, usual_timing) fails process.NotReady {
+  expect measure_and_stop(services, usual_timing) fails process.NotReady {
     service: "maps",
     reason: :exited(1),
     ..,
@@ -68,27 +81,29 @@ test "the service that timed out is named, even if another fails while it's bein
   Exec.register("maps", Script { steps: [:sleep(24h)], ignores_signals: true })
   Exec.register("bus", Script { steps: [:sleep(700ms), :stdout("up"), :sleep(24h)] })
   Exec.register("radio", Script { code: 7, steps: [:sleep(700ms)] })
-  expect measure(services, Timing { interval: 100ms, timeout: 1s }) fails process.NotReady {
-    service: "maps",
-    reason: :timed_out(_),
-    ..,
-  }
+  expect measure_and_stop(services, Timing {
+    interval: 100ms,
+    timeout: 1s,
+  }) fails process.NotReady { service: "maps", reason: :timed_out(_), .. }
 }
 
 test "a service that ignores SIGTERM is killed" {
   services = scooter()
   Exec.register("bus", Script { steps: [:stdout("up"), :sleep(24h)], ignores_signals: true })
   began_at = Clock.monotonic()
-  _ = measure(services, usual_timing)
+  _ = measure_and_stop(services, usual_timing)
   expect Exec.signals.has(:kill)
-  expect process.grace <= Clock.monotonic() - began_at < process.grace + 1s
+  expect leftovers.grace <= Clock.monotonic() - began_at < leftovers.grace + 1s
 }
 
 test "whatever else fails, a prerequisite that's never ready holds back the screen" {
   services = scooter()
   Exec.register("maps", Script { steps: [:stdout("loading"), :sleep(24h)] })
   simulate(() => {
-    expect measure(services, Timing { interval: 100ms, timeout: 1s }) fails process.NotReady { .. }
+    expect measure_and_stop(services, Timing {
+      interval: 100ms,
+      timeout: 1s,
+    }) fails process.NotReady { .. }
   })
 
   expect not launched().contains("screen")
@@ -118,7 +133,7 @@ test "whatever the prerequisites, each launch is at the last one's ready signal"
 
   listed = Plan { services, prerequisites: Prerequisites { needs, screen: 0 } }
   (startups, _) = tasks.all(
-    () => measure(listed, usual_timing),
+    () => measure_and_stop(listed, usual_timing),
     () => {
       _ = tasks.sleep(tick / 2)
       for now in 0..=drawn.sum(service => service.ticks) {
@@ -153,8 +168,8 @@ test "the first failure ends the whole start, however slowly its services stop" 
 
   began_at = Clock.monotonic()
   timing = Timing { interval: 100ms, timeout: 1s }
-  expect measure(services, timing) fails process.NotReady { service: "maps", .. }
-  expect Clock.monotonic() - began_at <= timing.timeout + process.grace
+  expect measure_and_stop(services, timing) fails process.NotReady { service: "maps", .. }
+  expect Clock.monotonic() - began_at <= timing.timeout + leftovers.grace
 }
 
 const launch_time = 1ms
@@ -190,7 +205,7 @@ test "however many launches are due, a ready signal is timed within a few of the
 
   prerequisites = Prerequisites { needs, screen: 0 }
   began_at = Clock.monotonic()
-  startups = measure(Plan { services, prerequisites }, usual_timing)
+  startups = measure_and_stop(Plan { services, prerequisites }, usual_timing)
   measured = Timeline(prerequisites, startups.map(startup => startup.total()))
   for number, ready_at in measured.ready_at {
     launch = Exec.calls.find(["s{number}"]) else panic("it was launched")
