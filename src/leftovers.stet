@@ -4,12 +4,15 @@ import exec
 import sockets
 import system
 import tasks
+import unix
+import ./descendants { Descendant }
 import ./process { Launched }
 
 // How long a process has to clean up, between SIGTERM and SIGKILL.
 pub const grace = 2s
 
 const poll_interval = 5ms
+const longest_poll = 100ms  // If one takes longer, the profiler is taken to have been paused.
 
 pub type CleanupError = untracked(system.FsError) | still_running(pid: Int)
 
@@ -54,17 +57,65 @@ pub fn Leftovers.stop_all(self) {
   while_stopping(() => @stop_orphans())
 }
 
-// Stops the process group of each command that has been launched.
+// Stops the process group of each command that has been launched. It only kills the processes that
+// had the SIGTERM, and leaves any that began later for `stop_all`.
 pub fn stop_groups() {
+  // `reset` has no pid once it has been stopped.
+  leaders = Launched.children().filter(child => Exec.pid(child) != 0)
+  groups = Set.of(leaders.map(leader => Exec.pid(leader)))
   while_stopping(() => {
-    _ = tasks.map(Launched.children(), child => {
-      _ = Exec.signal(child, :term, true)
-      _ = tasks.limit_waits(grace, () => exec.wait_for_end(child))
-      _ = Exec.signal(child, :kill, true)
-      Exec.defer_reaping(child, false)
-      _ = tasks.limit_waits(grace, () => exec.wait_for_end(child))
-    })
+    asked = members_of(groups)
+    for leader in leaders { _ = Exec.signal(leader, :term, group: true) }
+    for member in asked { member.resume() }
+    if wait_for_groups(leaders, () => members_of(groups)) { return }
+
+    for leader in leaders { _ = Exec.signal(leader, :kill, group: false) }
+    for member in asked {
+      if member.is_still_in_group() { member.signal(:kill) }
+    }
+
+    _ = wait_for_groups(leaders, () => asked.filter(member => member.is_still_in_group()))
   })
+}
+
+fn members_of(groups: Set<Int>) -> List<Descendant> {
+  descendants.families([Process.pid()]).filter(each => groups.has(each.group))
+}
+
+// Returns true once the leaders have ended and no member is found, or false after the grace.
+fn wait_for_groups(leaders: [exec.ChildId], find_members: fn() -> List<Descendant>) -> Bool {
+  var watch = Stopwatch.start(), members = List<Descendant>()
+  loop {
+    // A search is slow, so the next one waits until all that the last one found have gone.
+    while members.last() is some(member) and not member.is_still_in_group() { _ = members.pop() }
+    if leaders.count(reap_if_ended) == leaders.size and members.is_empty() {
+      members = find_members()
+      if members.is_empty() { return true }
+    }
+
+    if watch.elapsed >= grace { return false }
+    watch.wait_for_poll()
+  }
+}
+
+fn reap_if_ended(child: exec.ChildId) -> Bool {
+  if not Exec.has_ended(child) { return false }
+  Exec.defer_reaping(child, false)
+  _ = exec.wait_for_end(child)
+  true
+}
+
+// Leaves out the time for which the profiler is paused. Nothing reads the processes' output then,
+// so they may be blocked.
+type Stopwatch { read_at: MonotonicTime, elapsed: Duration = 0s }
+
+fn Stopwatch.start() -> Stopwatch { Stopwatch { read_at: Clock.monotonic() } }
+
+fn Stopwatch.wait_for_poll(edit self) {
+  _ = tasks.sleep(poll_interval)
+  now = Clock.monotonic()
+  @elapsed += min(now - @read_at, longest_poll)
+  @read_at = now
 }
 
 // Runs `work` to its end even after Ctrl-C, and lets the processes print meanwhile.
@@ -78,7 +129,8 @@ fn Leftovers.stop_orphans(self) {
   var asked = Set<Int>()
   loop {
     // Each one that ends may leave orphans of its own.
-    running = adopted().filter(pid => not @inherited.has(pid))
+    stuck = Launched.children().filter(child => not reap_if_ended(child))
+    running = stuck.map(child => Exec.pid(child)) + adopted().filter(pid => not @inherited.has(pid))
     if running.is_empty() { break }
     waited = Clock.monotonic() - began_at
     if waited > grace * 2 { fail CleanupError.still_running(running[0]) }

@@ -1,7 +1,13 @@
 import exec { FakeExec, FakeStreams, Orphan, Scripts }
 import sim
+import unix { FakeProcess }
+import ./fake_machine
 
-with Exec, Scripts = FakeExec.new(), Net = FakeStreams.new(), Launched = process.Launches()
+with Exec, Scripts = FakeExec.new(),
+  Net = FakeStreams.new(),
+  Process, ProcessControl = FakeProcess.new(),
+  Fs, Disk, FileInfo, FileControl = fake_machine.disk_with_proc(),
+  Launched = process.Launches()
 
 test "leftovers are stopped, by force if need be, and earlier children are spared" {
   Exec.orphans.push(Orphan { pid: 10, is_running: true })

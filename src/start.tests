@@ -1,5 +1,6 @@
 import exec { FakeExec, FakeStreams, Script, Scripts }
 import sim
+import unix { FakeProcess }
 import ./fake_machine
 import ./plan { Service }
 import ./process { Launched, Launches }
@@ -7,6 +8,7 @@ import ./timeline { Prerequisites, Timeline }
 
 with Exec, Scripts = FakeExec.new(),
   Net = FakeStreams.new(),
+  Process, ProcessControl = FakeProcess.new(),
   Fs, Disk, FileInfo, FileControl = fake_machine.disk_with_proc()
 
 const usual_timing = Timing { interval: 10ms, timeout: 1h }
