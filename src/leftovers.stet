@@ -11,6 +11,14 @@ import ./process { Launched }
 // How long a process has to clean up, between SIGTERM and SIGKILL.
 pub const grace = 2s
 
+// Processes that keep starting others can't all be given time, or the cleanup would never end. So
+// an orphan that turns up later than this is killed at once.
+const last_sigterm = grace * 2
+const give_up_after = last_sigterm + grace * 2
+
+// How long `stop_all` can take: a grace for the groups, one for them to die, and then the orphans'.
+pub const longest_cleanup = grace * 2 + give_up_after
+
 const poll_interval = 5ms
 const longest_poll = 100ms  // If one takes longer, the profiler is taken to have been paused.
 
@@ -39,16 +47,19 @@ pub fn Leftovers.track() -> Leftovers {
 // for one to go.
 pub fn while_reaping<R: Owned, E>(work: fn() -> R fails E) -> R {
   sockets.receive_signals([:chld], exits => tasks.cancel_when(work, () => {
-    while exits.next() is not none { reap_orphans() }
+    while exits.next() is not none { _ = reap_orphans() }
   }))
 }
 
-// `Exec.reap` would stop at a service that has exited. If one is missed here, `stop_all` gets it.
-fn reap_orphans() {
-  :ok(pids) = Exec.unreaped() else return
+// Returns their pids. `Exec.reap` would stop at a service that has exited. If one is missed here,
+// `stop_all` gets it.
+fn reap_orphans() -> List<Int> {
+  :ok(pids) = Exec.unreaped() else return []
   for pid in pids {
     if Exec.take_adopted(pid) is :ok(orphan) { _ = exec.wait_for_end(orphan) }
   }
+
+  pids
 }
 
 // The daemons go last, since a service may need one in order to save its state.
@@ -113,6 +124,10 @@ fn Stopwatch.start() -> Stopwatch { Stopwatch { read_at: Clock.monotonic() } }
 
 fn Stopwatch.wait_for_poll(edit self) {
   _ = tasks.sleep(poll_interval)
+  @update()
+}
+
+fn Stopwatch.update(edit self) {
   now = Clock.monotonic()
   @elapsed += min(now - @read_at, longest_poll)
   @read_at = now
@@ -123,28 +138,51 @@ fn while_stopping<E>(work: fn() fails E) {
   tasks.uncanceled(forever, () => process.while_draining(work))
 }
 
-// Sends each SIGTERM, and then SIGKILL.
+// Sends each orphan and its descendants SIGTERM, and each of them SIGKILL after its own grace.
 fn Leftovers.stop_orphans(self) {
-  began_at = Clock.monotonic()
-  var asked = Set<Int>()
+  var watch = Stopwatch.start(), kill_at = Map<Int, Duration>()
   loop {
-    // Each one that ends may leave orphans of its own.
+    // Each one that ends may leave orphans of its own, even while they're being listed.
     stuck = Launched.children().filter(child => not reap_if_ended(child))
     running = stuck.map(child => Exec.pid(child)) + adopted().filter(pid => not @inherited.has(pid))
-    if running.is_empty() { break }
-    waited = Clock.monotonic() - began_at
-    if waited > grace * 2 { fail CleanupError.still_running(running[0]) }
+    reaped = reap_orphans()
+    found = running.first() else reaped.first() else break
+    if watch.elapsed > give_up_after { fail CleanupError.still_running(found) }
+
+    // A pid that's free may be given to a process that hasn't had SIGTERM.
+    kill_at.retain((pid, _) => Process.is_alive(pid) or running.has(pid))
+    is_too_late = watch.elapsed > last_sigterm
+    unasked = running.filter(pid => not kill_at.has(pid))
+    if not is_too_late and not unasked.is_empty() {
+      asked = ask_to_stop(unasked, pid => kill_at.has(pid))
+      watch.update()
+      for pid in asked { kill_at[pid] = watch.elapsed + grace }
+    }
 
     // If a signal fails, the next round shows whether that's because the process has gone.
     for pid in running {
-      if asked.add(pid) { _ = Exec.signal_adopted(pid, :term) }
-      if waited >= grace { _ = Exec.signal_adopted(pid, :kill) }
+      is_due = if kill_at.get(pid) is some(time) { watch.elapsed >= time } else { is_too_late }
+      if is_due { _ = Exec.signal_adopted(pid, :kill) }
     }
 
-    _ = tasks.sleep(poll_interval)
+    watch.wait_for_poll()
   }
 
   while Exec.reap() is :exited(_, _) | :killed(_, _) {}
+}
+
+// Sends SIGTERM to these orphans and to their descendants that haven't had it. Returns their pids.
+fn ask_to_stop(orphans: [Int], has_been_asked: fn(Int) -> Bool) -> List<Int> {
+  // They're listed first, which spares a helper that one of them starts in order to stop.
+  family = descendants.families(orphans).filter(each => not has_been_asked(each.pid))
+  var asked = Set.of(orphans)
+  for pid in orphans { _ = Exec.signal_adopted(pid, :term) }
+  for each in family {
+    if asked.add(each.pid) { each.signal(:term) }
+    each.resume()
+  }
+
+  asked.keys()
 }
 
 fn adopted() -> List<Int> {

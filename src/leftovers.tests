@@ -34,3 +34,30 @@ fn respawn() {
     if tasks.sleep(poll_interval / 2) is not :woke { return }
   }
 }
+
+type Millis = Int where 0 <= it <= 3900
+
+test "whenever a leftover turns up, it has two seconds between SIGTERM and SIGKILL" (
+  delays: [Millis; 3],
+) {
+  sim.set_max_delay(0ms)
+  tracked = Leftovers.track()
+
+  // These two keep the cleanup going until the others have all turned up.
+  arrivals: List<Duration> = [0ms, 1950ms] + delays.map(ms => 1ms * ms)
+  _ = tasks.all(
+    () => {
+      _ = tasks.sleep(1ms)
+      tracked.stop_all()
+    },
+    () => tasks.map_index(arrivals.size, at => {
+      _ = tasks.sleep(arrivals[at])
+      Exec.orphans.push(Orphan { pid: 10 + at, is_running: true, ignores_signals: true })
+      for (wait, expected) in [(10ms, "term"), (1989ms, "term"), (20ms, "term kill")] {
+        _ = tasks.sleep(wait)
+        sent = Exec.signal_adopted.calls.filter(call => call.args.pid == 10 + at)
+        expect sent.map(call => call.args.kind.name).join(" ") == expected
+      }
+    }),
+  )
+}

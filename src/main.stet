@@ -100,7 +100,7 @@ fn main() -> u8 {
   services = plan.parse(source) catch e { return io.report(2, "whylate: {options.services}: {e}") }
 
   // A signal cancels the start, which then needs long enough to stop its services.
-  (measured, received) = signals.until_fatal(leftovers.grace * 4, () => {
+  (measured, received) = signals.until_fatal(leftovers.longest_cleanup * 2, () => {
     some(measure_starts(services, options)) catch e {
       match e {
         NotReady(failure) => if not tasks.is_canceled() { explain(failure) }

@@ -144,6 +144,22 @@ test "a failed cleanup ends the run before the next start, with no report" {
   })
 }
 
+test "a service that can't be killed ends the run before the next start" {
+  with_scooter(() => {
+    write_file(
+      "one.json",
+      `{"screen": "a", "services": [{"name": "a", "command": ["bus"], "ready": {"prints": "up"}}]}`,
+    )
+    for _ in 0..2 { Exec.signal.answer_next(:failed(:denied)) }
+    expect run_command("one.json") == CommandResult {
+      exit_code: 1,
+      stderr: "whylate: a service left process 4000001 behind, and it can't be stopped\n",
+    }
+
+    expect Exec.calls.size == 1
+  })
+}
+
 test "a wrong option or list launches nothing" {
   with_scooter(() => {
     write_file("cycle.json", scooter.replace(`"after": ["bus"]`, `"after": ["radio"]`))

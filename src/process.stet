@@ -117,8 +117,11 @@ fn launch_now(service: Service) -> ServiceProcess {
     settings: [variable],
   }
 
+  command = exec.any_program(service.command[0], service.command[1..])
   launched_at = Clock.monotonic()
-  child = match exec.start(exec.any_program(service.command[0], service.command[1..]), options) {
+
+  // A cancel during the launch would kill the process with no SIGTERM.
+  child = match as_cleanup(() => exec.start(command, options)) {
     :started(started) => Launched.keep_child(started)
     :not_runnable => fail NotReady { service: service.name, reason: :not_a_program }
     :failed(cause) => fail NotReady { service: service.name, reason: :not_launched(cause) }

@@ -81,3 +81,26 @@ with ThreadPoolExecutor(8) as pool:
     harms = pool.map(lambda case: find_harm(*case), cases)
 failures = [f"{case}: {harm}" for case, harm in zip(cases, harms) if harm]
 assert not failures, "\n".join([f"{len(failures)} of {len(cases)} cases failed", *failures])
+
+# This starts another of itself at each SIGTERM, so it can't always have time. It still has to go.
+RESPAWNER = """
+[ "$1" -lt 100 ] || exit
+trap 'sleep 0.3; sh respawner.sh $(($1 + 1)) & exit' TERM
+echo $$ >> pid
+while :; do sleep 0.05; done
+"""
+for prefix in ["", "setsid"]:
+    command = ["sh", "-c", f"{prefix} sh respawner.sh 0 & {AWAIT_SERVER}"]
+    ran = run([service("db", command)], "-n", "1", files={"respawner.sh": RESPAWNER})
+    pids = (ran.folder / "pid").read_text().split()
+    assert ran.code == 0 and 1 < len(pids) < 100, (ran, pids)
+    assert not any(Path("/proc", pid).exists() for pid in pids)
+
+# While the profiler is paused, nothing reads the server's output. That time isn't held against it.
+PAUSER = """
+trap 'kill -STOP $PPID; sleep 2.5; kill -CONT $PPID; seq 1000000; sleep 0.2; : > saved; exit' TERM
+echo up
+while :; do sleep 0.05; done
+"""
+ran = run([service("db", ["sh", "-c", PAUSER], ready={"prints": "up"})], "-n", "1")
+assert (ran.code, ran.errors) == (0, "") and (ran.folder / "saved").exists(), ran
