@@ -1,0 +1,25 @@
+#!/usr/bin/env python3
+"""Pauses the real profiler, and checks its warning."""
+from profiling import run, service
+
+WARNING = ("whylate: warning: the profiler was held up during start 1,"
+           " so that start's times and chain may be wrong\n")
+
+ran = run([
+    service("pauser", ["sh", "-c", "sleep 0.15; kill -STOP $PPID; sleep 1.5; kill -CONT $PPID"]),
+    service("slow", ["sleep", "0.6"]),
+    service("quick", ["sleep", "0.3"]),
+    service("ui", ["true"], after=["slow", "quick"]),
+], "-n", "1")
+assert (ran.code, ran.errors) == (0, WARNING) and ran.output.startswith("ui was ready"), ran
+
+# The warning comes before the next reset, which here ends the run.
+FILES = {
+    "pause.sh": ": > began\nsleep 0.1\nkill -STOP $PPID\nsleep 1\nkill -CONT $PPID\nsleep 0.2\n",
+    "check.sh": "if [ -e began ]; then echo enough; exit 1; fi\n",
+}
+for options in [[], ["--interval", "5s"]]:
+    services = [service("ui", ["sh", "pause.sh"])]
+    ran = run(services, "-n", "2", *options, files=FILES, reset=["sh", "check.sh"])
+    assert (ran.code, ran.output) == (1, ""), ran
+    assert ran.errors.startswith(WARNING + "whylate: reset exited"), ran
