@@ -244,3 +244,86 @@ test "whichever service exits as it announces, there's one warning if it failed,
     expect run.stderr == if script.code == 0 { "" } else { warning }
   })
 }
+
+fn held_up_warning(number: Int) -> Text {
+  "whylate: warning: the profiler was held up during start {number}, so that start's times and chain may be wrong\n"
+}
+
+// Returns within a millisecond of the program's launch in that start.
+fn wait_for_launch(program: Str, number: Int) {
+  while Exec.calls.count(words => words[0] == program) < number { _ = tasks.sleep(1ms) }
+}
+
+fn pause_profiler(time: Duration) {
+  scenarios.main_host().pause(time)
+  _ = tasks.sleep(time)
+}
+
+// The scooter's last service is ready after 195 ms.
+type MsIntoStart = Int where 0 <= it <= 193
+data HoldUp { at: MsIntoStart, ms_over_limit: u8 }
+
+test "just the starts that were held up get a warning, each before the next reset" (
+  hold_ups: [HoldUp?; 3],
+) {
+  interval = each("5ms", "1h")
+  with_scooter(() => {
+    write_file("cold.json", scooter.replace(`"screen"`, `"reset": ["sync"], "screen"`))
+    Exec.register("sync", Script { steps: [:sleep(10ms)] })
+    profiler = start_command("cold.json --interval {interval}")
+    var expected = ""
+    for index, drawn in hold_ups {
+      wait_for_launch("sync", index + 1)
+      expect profiler.stderr() == expected
+      hold_up = drawn else continue
+      wait_for_launch("bus", index + 1)
+      _ = tasks.sleep(1ms * hold_up.at)
+      pause_profiler(501ms + 1ms * Int(hold_up.ms_over_limit))
+      expected += held_up_warning(index + 1)
+    }
+
+    expect profiler.wait_for_exit(1m) == 0
+    expect profiler.stderr() == expected
+    expect profiler.stdout().contains("the mean of 3 starts")
+  })
+}
+
+test "a start that's held up twice gets one warning, and ends as it otherwise would" {
+  code = each(0, 3)
+  with_scooter(() => {
+    Exec.register("maps", Script { code, steps: [:sleep(3s)] })
+    undisturbed = run_command("scooter.json -n 1 --interval 100ms")
+    profiler = start_command("scooter.json -n 1 --interval 100ms")
+    for _ in 0..2 {
+      _ = tasks.sleep(300ms)
+      pause_profiler(1s)
+    }
+
+    expect profiler.wait_for_exit(1m) == undisturbed.exit_code
+    expect profiler.stdout() == undisturbed.stdout
+    expect profiler.stderr() == held_up_warning(1) + undisturbed.stderr
+  })
+}
+
+test "a long interval, a slow service, or a pause during reset or the cleanup isn't a hold-up" {
+  with_scooter(() => {
+    write_file("cold.json", scooter.replace(`"screen"`, `"reset": ["sync"], "screen"`))
+    Exec.register("sync", Script { steps: [:sleep(10ms)] })
+    Exec.register("dashboard", Script {
+      steps: [:sleep(9s), :stdout("up"), :sleep(1h)],
+      ignores_signals: true,
+    })
+
+    profiler = start_command("cold.json -n 2 --interval 5s")
+    for number in 1..=2 {
+      wait_for_launch("sync", number)
+      pause_profiler(1s)
+      wait_for_launch("dashboard", number)
+      _ = tasks.sleep(9s + 2ms)
+      pause_profiler(1s)
+    }
+
+    expect profiler.wait_for_exit(1m) == 0
+    expect profiler.stderr() == ""
+  })
+}

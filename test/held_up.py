@@ -23,3 +23,7 @@ for options in [[], ["--interval", "5s"]]:
     ran = run(services, "-n", "2", *options, files=FILES, reset=["sh", "check.sh"])
     assert (ran.code, ran.output) == (1, ""), ran
     assert ran.errors.startswith(WARNING + "whylate: reset exited"), ran
+
+# A profiler that's busy with launches and samples isn't held up.
+ran = run([service(f"s{number}", ["sleep", "1"]) for number in range(900)], "-n", "1")
+assert (ran.code, ran.errors) == (0, ""), ran.errors
