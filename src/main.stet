@@ -44,24 +44,32 @@ fn measure_starts(services: Plan, options: Options) -> List<List<Breakdown>> {
   var starts = List<List<Breakdown>>()
   for number in 1..=options.starts {
     if Terminal.is_terminal(:error) { Log.line("start {number} of {options.starts}") }
-    starts.push(leftovers.while_reaping(() => measure_and_clean_up(services, timing, strays)))
+    starts.push(
+      leftovers.while_reaping(() => measure_and_clean_up(services, timing, number, strays))
+    )
   }
 
   starts
 }
 
-fn measure_and_clean_up(services: Plan, timing: Timing, strays: Leftovers) -> List<Breakdown> {
+fn measure_and_clean_up(
+  services: Plan,
+  timing: Timing,
+  number: Int,
+  strays: Leftovers,
+) -> List<Breakdown> {
   // However the start ends, the cleanup follows it.
   claim Leftovers.stop_all called
-  claim before start.measure(_, _) { not Leftovers.stop_all called }
+  claim before start.measure(_, _, _) { not Leftovers.stop_all called }
   claim if succeeds {
-    Leftovers.stop_all returned _
-      and any start.measure(measured, _) returned times { measured == services and times == result }
+    Leftovers.stop_all returned _ and any start.measure(measured, _, _) returned times {
+      measured == services and times == result
+    }
   }
 
   with Launched = Launches() {
     // The start is isolated so that even a panic in it leaves nothing running.
-    startups = tasks.isolated(() => start.measure(services, timing)) catch e {
+    startups = tasks.isolated(() => start.measure(services, timing, number)) catch e {
       strays.stop_all() catch also { Log.line("whylate: {also}") }
       fail e
     }

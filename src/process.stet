@@ -5,6 +5,7 @@ import sockets
 import system
 import tasks
 import ./breakdown { Breakdown, added_up }
+import ./holdups
 import ./notify { NotifySocket }
 import ./output { Output }
 import ./plan { Service }
@@ -94,6 +95,7 @@ pub fn launch(service: Service) -> ServiceProcess {
 }
 
 fn launch_now(service: Service) -> ServiceProcess {
+  holdups.beat()
   signal: Signal = match service.ready {
     :notify => Launched.keep_socket(NotifySocket.open() catch e {
       fail NotReady { service: service.name, reason: :no_socket(e) }
@@ -155,6 +157,7 @@ pub fn ServiceProcess.profile(edit self, released_at: MonotonicTime, timing: Tim
   deadline = @launched_at + timing.timeout
   loop {
     is_ready = @becomes_ready(timing.interval, deadline)
+    holdups.beat()
     if tasks.is_canceled() { fail @not_ready(:interrupted) }
     now = Clock.monotonic()
     age = now - @launched_at

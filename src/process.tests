@@ -1,13 +1,17 @@
 import exec { FakeExec, FakeStreams, Script, Scripts }
 import semaphore
 import sim
+import unix { FakeProcess }
 import ./fake_machine
+import ./holdups { Beats, Pulse }
 import ./plan { ReadySignal }
 import ./turns { Turns }
 
 with Exec, Scripts = FakeExec.new(),
   Net = FakeStreams.new(),
   Launched = Launches(),
+  Process, ProcessControl = FakeProcess.new(),
+  Pulse = Beats(),
   Turns = semaphore.Semaphore.new(1),
   Fs, Disk, FileInfo, FileControl = fake_machine.disk_with_proc()
 

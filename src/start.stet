@@ -3,6 +3,7 @@ import exec
 import semaphore
 import tasks
 import ./breakdown { Breakdown }
+import ./holdups { Beats, Pulse }
 import ./leftovers
 import ./plan { CommandLine, Plan, Service }
 import ./process { NotReady, ServiceProcess, Timing }
@@ -41,7 +42,7 @@ fn ReadyTimes.is_complete(self) -> Bool { @ready_at.size == @count }
 
 // Returns each service's startup once all are ready, or fails as soon as one doesn't become ready.
 // Either way, it leaves them running.
-pub fn measure(plan: Plan, timing: Timing) -> List<Breakdown> {
+pub fn measure(plan: Plan, timing: Timing, number: Int) -> List<Breakdown> {
   claim never uses process.launch except [run_reset, run_service]
   claim never uses exec.start except [process.launch]
   claim never uses Progress.mark_ready except [run_service]
@@ -56,14 +57,15 @@ pub fn measure(plan: Plan, timing: Timing) -> List<Breakdown> {
     }
   }
 
-  with Turns = semaphore.Semaphore.new(1) {
+  with Turns = semaphore.Semaphore.new(1), Pulse = Beats() {
     if plan.reset is some(command) { run_reset(command, timing) }
-    with Progress = ReadyTimes { began_at: Clock.monotonic(), count: plan.services.size } {
-      // `reset` may have left a daemon that prints.
-      process.while_draining(() => {
+
+    // `reset` may have left a daemon that prints.
+    process.while_draining(() => holdups.while_watching(number, () => {
+      with Progress = ReadyTimes { began_at: Clock.monotonic(), count: plan.services.size } {
         tasks.map_index(plan.services.size, service => run_service(plan, service, timing))
-      })
-    }
+      }
+    }))
   }
 }
 
@@ -107,5 +109,6 @@ fn run_service(plan: Plan, service: Size, timing: Timing) -> Breakdown {
     () => running.keep_listening(),
     () => { _ = progress_made.wait_until(() => Progress.is_complete()) },
   )
+  holdups.beat()
   ready.startup
 }

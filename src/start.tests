@@ -15,7 +15,7 @@ const usual_timing = Timing { interval: 10ms, timeout: 1h }
 
 fn measure_and_stop(services: Plan, timing: Timing) -> List<Breakdown> {
   with Launched = Launches() {
-    startups = measure(services, timing) catch e {
+    startups = measure(services, timing, number: 1) catch e {
       leftovers.stop_groups()
       fail e
     }
@@ -195,7 +195,7 @@ LaunchClock is Clock {
 
 test "however many launches are due, a ready signal is timed within a few of them" (
   drawn: [DrawnService; 20],
-) with Clock = LaunchClock {} {
+) with Clock = LaunchClock {}, Process, ProcessControl = FakeProcess.new() {
   sim.set_max_delay(0ms)
   services = List.filled_by(drawn.size, number => daemon("s{number}", tick * drawn[number].ticks))
 

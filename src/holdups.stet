@@ -1,0 +1,43 @@
+// Notices when the profiler is kept from running. The ready signals that come meanwhile are all
+// timed late, and their order is lost.
+import tasks
+import unix
+
+const max_gap = 500ms
+const idle_beat_interval = 50ms
+
+pub shared port Pulse = Beats { restart, add, has_long_gap }
+
+pub type Beats { latest: Duration = 0s, longest_gap: Duration = 0s }
+
+pub fn Beats.new() -> Beats { Beats {} }
+
+fn Beats.restart(edit self, at: Duration) { self = Beats { latest: at } }
+
+fn Beats.add(edit self, at: Duration) {
+  @longest_gap = max(@longest_gap, at - @latest)
+  @latest = at
+}
+
+fn Beats.has_long_gap(self) -> Bool { @longest_gap > max_gap }
+
+// Notes that the profiler is running. Call it in work that's done for each service, since a round
+// of that can keep the timer below waiting.
+pub fn beat() { Pulse.add(since_boot()) }
+
+// Runs `measure`, and then warns if the profiler was held up during it, even if it failed.
+pub fn while_watching<R: Any, E>(start_number: Int, measure: fn() -> R fails E) -> R {
+  Pulse.restart(since_boot())
+  tasks.cancel_when(measure, () => {
+    while tasks.sleep(idle_beat_interval) is :woke { beat() }
+    beat()  // The start may have ended as soon as a hold-up did.
+    if Pulse.has_long_gap() {
+      Log.line(
+        "whylate: warning: the profiler was held up during start {start_number}, so that start's times and chain may be wrong"
+      )
+    }
+  })
+}
+
+// Unlike `Clock.monotonic`, this goes on while the whole machine is suspended.
+fn since_boot() -> Duration { 1us * (Process.read_clock(:since_boot) / 1000) }

@@ -1,0 +1,25 @@
+import sim
+import unix { FakeProcess }
+
+with Process, ProcessControl = FakeProcess.new(), Pulse = Beats()
+
+fn is_warned_of(measure: fn()) -> Bool {
+  sim.set_max_delay(0ms)
+  earlier = Log.line.calls.size
+  while_watching(1, measure)
+  Log.line.calls.size > earlier
+}
+
+test "a suspended machine is a hold-up from just over half a second, even at a start's very end" {
+  expect not is_warned_of(() => { Process.time_asleep += 500ms })
+  expect is_warned_of(() => { Process.time_asleep += 500ms + 1us })
+}
+
+test "a long round of the profiler's own work isn't a hold-up" {
+  expect not is_warned_of(() => {
+    for _ in 0..900 {
+      sim.block_core(2ms)
+      beat()
+    }
+  })
+}
