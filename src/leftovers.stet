@@ -20,7 +20,7 @@ const give_up_after = last_sigterm + grace * 2
 pub const longest_cleanup = grace * 2 + give_up_after
 
 const poll_interval = 5ms
-const longest_poll = 100ms  // If one takes longer, the profiler is taken to have been paused.
+const longest_poll = 500ms  // If one takes longer, the profiler is taken to have been paused.
 
 pub type CleanupError = untracked(system.FsError) | still_running(pid: Int)
 
@@ -51,8 +51,8 @@ pub fn while_reaping<R: Owned, E>(work: fn() -> R fails E) -> R {
   }))
 }
 
-// Returns their pids. `Exec.reap` would stop at a service that has exited. If one is missed here,
-// `stop_all` gets it.
+// Returns the pids that it reaped. `Exec.reap` would stop at a service that has exited. If one is
+// missed here, `stop_all` gets it.
 fn reap_orphans() -> List<Int> {
   :ok(pids) = Exec.unreaped() else return []
   for pid in pids {
