@@ -1,31 +1,12 @@
 # Notes
 
 ## Open questions about the spec
-- **How does a service announce readiness?** The spec doesn't say. Each service chooses one of
-  three ways: systemd's `READY=1` message, a text that it prints, or a successful exit.
-- **What is a "direct saving"?** It's taken to be how much earlier the screen would be ready if one
-  service took no time and all the others took as long as they did. Processor or disk time that
-  this would free for the others is indirect, and is never credited.
-- **Is a service's startup counted from its launch?** It's counted from the moment that its last
-  prerequisite was ready, so that a chain's startups add up to the screen's time. The profiler's
-  own delay in launching it is unexplained time. So a quick service that's launched behind hundreds
-  of others can decide the chain, and its saving then includes that delay. Counting from the launch
-  would avoid that, but the report would no longer be of the start that happened.
-- **Should a start count if the profiler was paused or held up?** Today it does. After Ctrl-Z, all
-  the signals that came meanwhile get nearly the same time, so the chain may be wrong. The pause
-  shows as unexplained time. The alternative is to warn, or to repeat that start.
-- **Who may announce for a service?** Today any local process can send to its notify socket, and an
-  announcement counts until 100 ms after the service's own process has exited, even with an error.
-  So a daemon that forks and announces later than that fails the start. The alternatives are to
-  check the sender, and to wait for the timeout after an exit with 0.
-- **Should the rest of a service's process group get time to stop?** Today it doesn't, so a server
-  that a script started without `exec` can be killed before it has saved its state. Waiting for it
-  could add two seconds between starts.
-- **May `reset` leave a daemon running?** Today one that has left its process group runs until the
-  end of that start, which suits a remount but could skew the times. It could be stopped first.
-- **Must rule 7 hold for the signals that Stet can't catch?** Today it doesn't. SIGABRT, SIGBUS,
-  SIGFPE, SIGILL, SIGSEGV, SIGSTKFLT, SIGSYS, SIGTRAP and signals 32 and 33 act as SIGKILL does.
-  Covering them would take a second process that supervises the profiler.
+- **What about processes that keep starting others as they're stopped?** Rules 7 and 8 can't both
+  hold for them, and rule 7 wins. An orphan that turns up over four seconds after the services'
+  groups were stopped is killed with no SIGTERM. The alternative is to fail, and leave it running.
+- **Is it a hold-up if the services themselves keep the profiler off the processors?** It's taken to
+  be, by rule 9, since the times are just as wrong. Hundreds of launches don't do that, but a
+  hundred or so services computing at once on each processor can.
 
 ## Rules that must always hold
 1. A service's computing, queueing, storage, sleep and unexplained time add up exactly to its
@@ -37,10 +18,23 @@
 5. No service is launched before all of its prerequisites are ready.
 6. A start in which a service never became ready is never reported as a measurement.
 7. Nothing that a start launched is still running when the next begins, or when the profiler exits.
-   If the profiler gets SIGKILL, only the services' own processes die with it, and not those that
-   have changed their user.
+   That holds even if it ignores SIGTERM. But if the profiler gets a signal that it can't catch, only
+   the services' own processes die with it, and not those that have changed their user. Those signals
+   are SIGKILL, SIGABRT, SIGBUS, SIGFPE, SIGILL, SIGSEGV, SIGSTKFLT, SIGSYS, SIGTRAP, 32 and 33.
+8. No process that a start launched is killed by the cleanup without first getting SIGTERM and time
+   to stop, except as the first question says.
+9. A start in which the profiler was held up for over half a second is never reported without the
+   warning.
 
 ## Other rules
+- A service announces readiness in one of three ways: systemd's `READY=1` message, a text that it
+  prints, or a successful exit.
+- Any local process may announce for a service, until 100 ms after the service's own process has
+  exited, even with an error.
+- A direct saving is how much earlier the screen would be ready if one service took no time and all
+  the others took as long as they did. Processor or disk time that this would free is never credited.
+- A startup is counted from the moment that the service's last prerequisite was ready. The
+  profiler's delay in launching it is unexplained time.
 - A start lasts until every service is ready, including those that the screen doesn't need. Their
   slack is shown as "not needed".
 - When prerequisites tie, the chain takes the one that's listed first in `after`. The other has no
@@ -57,8 +51,16 @@
 - A service that fails after it was ready, and before the start is over, gets a warning. The start
   still counts.
 - A service's orphans become the profiler's children, and each is reaped as soon as it exits.
-- After a start, all services get SIGTERM together, and SIGKILL two seconds later. The rest of a
-  service's process group is killed as soon as the service has exited.
+- However a start ends, all the services' process groups get SIGTERM together. A process that had it
+  gets SIGKILL two seconds later, even if its service has exited. The profiler goes on as soon as
+  the groups are empty.
+- Then come the orphans that are left: daemons outside those groups, and processes that began after
+  the SIGTERM. Each gets SIGTERM along with its descendants, and two seconds of its own.
+- A paused process gets SIGCONT after its SIGTERM. Output is read until the cleanup is over. If the
+  profiler is paused meanwhile, at most half a second of that counts toward the two seconds.
+- `reset`'s group is stopped in the same way before the services are launched. It may leave a daemon
+  outside that group, or a process that began after the SIGTERM, running until that start ends.
+- A start that's held up gets its warning even if it fails. A suspended machine counts as a hold-up.
 - A signal that would end the profiler first stops the services in that way, and leaves no report.
   A second Ctrl-C doesn't cut that short. A signal that was ignored at startup stays ignored.
 - The notify socket refuses file descriptors. On a kernel that enforces that, `systemd-notify`

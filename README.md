@@ -74,7 +74,12 @@ untimed before each start. Without one that drops the page cache, starts are war
 storage time than a real boot would.
 
 A command can't use the terminal, so sudo mustn't need a password. Its output is a pipe, so it has
-to flush the TEXT that it prints. `systemd-notify` needs `--no-block`.
+to flush the TEXT that it prints. `systemd-notify` needs `--no-block`. An announcement only counts
+until 100 ms after the service's own process exits, so run a forking daemon in the foreground, or
+list it as `"exit"`.
+
+However a start ends, every process in a service's process group gets SIGTERM, and up to two seconds
+before SIGKILL. Then so does any daemon that has left its group, including one from `reset`.
 
 The options are `--starts` (3), `--interval` between samples (5ms) and `--timeout` for each service
 (60s). The exit code is 1 if a start fails, 2 for a wrong option or list, and 101 if the report
@@ -94,6 +99,12 @@ Only the main thread is sampled, so a wrapper script should `exec` its service. 
 the machine too. On a small one, or with hundreds of services starting at once, raise `--interval`.
 Launches go one at a time, and a service's wait for its own counts toward its startup and its
 saving. So don't trust a chain whose services' time is mostly unexplained.
+
+If the profiler is kept from running for over half a second at a stretch while it measures a start,
+as by Ctrl-Z, it says so on standard error. The start still counts. Shorter hold-ups may go
+unmentioned, though they can skew the times and the chain too.
+
+    whylate: warning: the profiler was held up during start 1, so that start's times and chain may be wrong
 
 ## What's proved
 Of the figures that the report is printed from, whatever times were measured:
@@ -120,8 +131,10 @@ These are only tested, with fakes in src/ and real processes in test/:
 - Reading the JSON, refusing a cycle, and keeping each service once when the list is put in order.
 - Recognizing an announcement, hearing it promptly, and launching without delay.
 - Naming the service that failed first, and warning of one that failed after it was ready.
+- Noticing that the profiler was held up, and warning of it.
 - Reaping orphans during a start, and reading from a service while it stops.
 - Reading the clock and /proc, and dividing blocked time into storage, sleep and unexplained.
 - The order of the chains and the rows, and turning the figures into text.
-- That the cleanup really stops every process, after a signal or a panic too. It doesn't run after
+- That the cleanup gives each process SIGTERM and time to stop, unless they keep starting others.
+- That it really stops every process, after a signal or a panic too. It doesn't run after
   SIGKILL, or another signal that the profiler can't catch, which NOTES.md lists.
