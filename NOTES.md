@@ -1,12 +1,8 @@
 # Notes
 
 ## Open questions about the spec
-- **What about processes that keep starting others as they're stopped?** Rules 7 and 8 can't both
-  hold for them, and rule 7 wins. An orphan that turns up over four seconds after the services'
-  groups were stopped is killed with no SIGTERM. The alternative is to fail, and leave it running.
-- **Is it a hold-up if the services themselves keep the profiler off the processors?** It's taken to
-  be, by rule 9, since the times are just as wrong. Hundreds of launches don't do that, but a
-  hundred or so services computing at once on each processor can.
+- **Is a run whose report is lost, as on a full disk or a closed pipe, "a run with no report"?** It's
+  taken not to be, since its measurements are good. `--save` writes FILE before the report is printed.
 
 ## Rules that must always hold
 1. A service's computing, queueing, storage, sleep and unexplained time add up exactly to its
@@ -22,9 +18,15 @@
    the services' own processes die with it, and not those that have changed their user. Those signals
    are SIGKILL, SIGABRT, SIGBUS, SIGFPE, SIGILL, SIGSEGV, SIGSTKFLT, SIGSYS, SIGTRAP, 32 and 33.
 8. No process that a start launched is killed by the cleanup without first getting SIGTERM and time
-   to stop, except as the first question says.
+   to stop. But rule 7 wins for processes that keep starting others: an orphan that turns up over
+   four seconds after the services' groups were stopped is killed with no SIGTERM.
 9. A start in which the profiler was held up for over half a second is never reported without the
    warning.
+10. A replay prints exactly the report that the saved run did, and the same warnings.
+11. Apart from its label, a prediction is exactly the report of a recording edited by hand to have
+    those changes. Cuts and drops never make the screen later.
+12. A service is missing from the goal's table only if every path through it meets the goal in every
+    start.
 
 ## Other rules
 - A service announces readiness in one of three ways: systemd's `READY=1` message, a text that it
@@ -60,9 +62,19 @@
   profiler is paused meanwhile, at most half a second of that counts toward the two seconds.
 - `reset`'s group is stopped in the same way before the services are launched. It may leave a daemon
   outside that group, or a process that began after the SIGTERM, running until that start ends.
-- A start that's held up gets its warning even if it fails. A suspended machine counts as a hold-up.
+- A start that's held up gets its warning even if it fails. A suspended machine counts as a hold-up,
+  and so do services that keep the profiler off the processors.
 - A signal that would end the profiler first stops the services in that way, and leaves no report.
   A second Ctrl-C doesn't cut that short. A signal that was ignored at startup stays ignored.
 - The notify socket refuses file descriptors. On a kernel that enforces that, `systemd-notify`
   delivers its message but then exits with an error, unless it has `--no-block`. Stet has no way to
   accept them on a datagram socket.
+- A recording keeps the services in the list's order, and `failed` in the order of the warnings. A
+  replay gives a warning for each entry there, and then the start's hold-up. So does a prediction.
+- Saving over the list is refused under any of its names, including a link.
+- A run that measured over 10^12 microseconds in one category can't be recorded. That's a failed write.
+- A cut may be of 0s, but not negative. A change that alters nothing still gets the prediction's label.
+- A drop removes every mention of that prerequisite. Adding a service to its own `after` is a valid
+  reading, which is then refused as a cycle.
+- The goal is printed rounded down, like other times. If the report can't be written, the exit code
+  says that, and not that the goal was missed.
