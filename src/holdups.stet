@@ -2,6 +2,7 @@
 // timed late, and their order is lost.
 import tasks
 import unix
+import ./warnings { Warned }
 
 const max_gap = 500ms
 const idle_beat_interval = 50ms
@@ -31,11 +32,7 @@ pub fn while_watching<R: Any, E>(start_number: Int, measure: fn() -> R fails E) 
   tasks.cancel_when(measure, () => {
     while tasks.sleep(idle_beat_interval) is :woke { beat() }
     beat()  // The start may have ended as soon as a hold-up did.
-    if Pulse.has_long_gap() {
-      Log.line(
-        "whylate: warning: the profiler was held up during start {start_number}, so that start's times and chain may be wrong"
-      )
-    }
+    if Pulse.has_long_gap() { Warned.warn_of_hold_up(start_number) }
   })
 }
 

@@ -1,7 +1,8 @@
 import sim
 import unix { FakeProcess }
+import ./warnings { Warned, Warnings }
 
-with Process, ProcessControl = FakeProcess.new(), Pulse = Beats()
+with Process, ProcessControl = FakeProcess.new(), Pulse = Beats(), Warned = Warnings {}
 
 fn is_warned_of(measure: fn()) -> Bool {
   sim.set_max_delay(0ms)

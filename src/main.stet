@@ -2,13 +2,12 @@
 import cli
 import io
 import tasks
-import ./breakdown { Breakdown }
 import ./leftovers { CleanupError, Leftovers }
 import ./plan { Plan }
 import ./process { Launched, Launches, NotReady, Timing }
 import ./report
 import ./signals
-import ./start
+import ./start { Measurement }
 import ./summary
 
 // Starts a list of services, and shows what decided when their screen was ready.
@@ -29,7 +28,7 @@ Options is cli.Cli {
 type StartCount = Int where it >= 1
 type Period = Duration where it > 0s, "must be more than 0s"
 
-fn measure_starts(services: Plan, options: Options) -> List<List<Breakdown>> {
+fn measure_starts(services: Plan, options: Options) -> List<Measurement> {
   claim if succeeds { result.size == options.starts }
 
   // Each start counts once.
@@ -41,7 +40,7 @@ fn measure_starts(services: Plan, options: Options) -> List<List<Breakdown>> {
 
   timing = Timing { interval: options.interval, timeout: options.timeout }
   strays = Leftovers.track()
-  var starts = List<List<Breakdown>>()
+  var starts = List<Measurement>()
   for number in 1..=options.starts {
     if Terminal.is_terminal(:error) { Log.line("start {number} of {options.starts}") }
     starts.push(
@@ -57,7 +56,7 @@ fn measure_and_clean_up(
   timing: Timing,
   number: Int,
   strays: Leftovers,
-) -> List<Breakdown> {
+) -> Measurement {
   // However the start ends, the cleanup follows it.
   claim Leftovers.stop_all called
   claim before start.measure(_, _, _) { not Leftovers.stop_all called }
@@ -69,13 +68,13 @@ fn measure_and_clean_up(
 
   with Launched = Launches() {
     // The start is isolated so that even a panic in it leaves nothing running.
-    startups = tasks.isolated(() => start.measure(services, timing, number)) catch e {
+    measurement = tasks.isolated(() => start.measure(services, timing, number)) catch e {
       strays.stop_all() catch also { Log.line("whylate: {also}") }
       fail e
     }
 
     strays.stop_all()
-    startups
+    measurement
   }
 }
 
@@ -98,8 +97,8 @@ fn main() -> u8 {
   claim before summary.summarize(summarized, times) {
     measure_and_clean_up never failed
       and (any plan.parse(_) returned parsed { parsed == summarized })
-      and any measure_starts(started, _) returned all_times {
-        started == summarized and all_times == times
+      and any measure_starts(started, _) returned measurements {
+        started == summarized and measurements.map(each => each.startups) == times
       }
   }
 
@@ -128,6 +127,8 @@ fn main() -> u8 {
   }
 
   starts = measured else return 1
-  Console.print(report.render(summary.summarize(services, starts)).trim_end())
+  Console.print(
+    report.render(summary.summarize(services, starts.map(each => copy each.startups))).trim_end()
+  )
   0
 }

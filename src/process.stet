@@ -8,10 +8,11 @@ import ./breakdown { Breakdown, added_up }
 import ./holdups
 import ./notify { NotifySocket }
 import ./output { Output }
-import ./plan { Service }
+import ./plan { Name, Service }
 import ./recorder { Recorder }
 import ./threads
 import ./turns
+import ./warnings { Warned }
 
 // How long to go on reading after an exit, for a ready signal that was sent just before it.
 const read_after_exit = 100ms
@@ -51,7 +52,7 @@ pub Reason is Shown {
 type Signal = notify(socket: net.SocketId, address: Text) | exit | prints(Text)
 
 pub type ServiceProcess {
-  name: Text,
+  name: Name,
   signal: Signal,
   child: exec.ChildId,
   output: Output,
@@ -232,9 +233,7 @@ pub fn ServiceProcess.keep_listening(edit self) {
   _ = tasks.all(
     () => @drain(),
     () => {
-      if fails_by_itself(child, had_ended) {
-        Log.line("whylate: warning: {name} failed after it was ready")
-      }
+      if fails_by_itself(child, had_ended) { Warned.warn_of_failure(name) }
     },
   )
 }

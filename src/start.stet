@@ -8,8 +8,12 @@ import ./leftovers
 import ./plan { CommandLine, Plan, Service }
 import ./process { NotReady, ServiceProcess, Timing }
 import ./turns { Turns }
+import ./warnings { Warned, Warnings }
 
 const progress_made = tasks.Notify.new()
+
+// `startups` has a breakdown for each of the plan's services.
+pub data Measurement { startups: List<Breakdown>, warnings: Warnings }
 
 shared port Progress = ReadyTimes { mark_ready, released_at, is_complete }
 
@@ -42,30 +46,32 @@ fn ReadyTimes.is_complete(self) -> Bool { @ready_at.size == @count }
 
 // Returns each service's startup once all are ready, or fails as soon as one doesn't become ready.
 // Either way, it leaves them running.
-pub fn measure(plan: Plan, timing: Timing, number: Int) -> List<Breakdown> {
+pub fn measure(plan: Plan, timing: Timing, number: Int) -> Measurement {
   claim never uses process.launch except [run_reset, run_service]
   claim never uses exec.start except [process.launch]
   claim never uses Progress.mark_ready except [run_service]
   claim if succeeds {
-    result.size == plan.services.size and run_service never failed
+    result.startups.size == plan.services.size and run_service never failed
   }
 
   // No service is given another's times.
   claim if succeeds {
-    every service, startup in result {
+    every service, startup in result.startups {
       any run_service(_, ran, _) returned times { ran == service and times == startup }
     }
   }
 
-  with Turns = semaphore.Semaphore.new(1), Pulse = Beats() {
+  with Turns = semaphore.Semaphore.new(1), Pulse = Beats(), Warned = Warnings {} {
     if plan.reset is some(command) { run_reset(command, timing) }
 
     // `reset` may have left a daemon that prints.
-    process.while_draining(() => holdups.while_watching(number, () => {
+    startups = process.while_draining(() => holdups.while_watching(number, () => {
       with Progress = ReadyTimes { began_at: Clock.monotonic(), count: plan.services.size } {
         tasks.map_index(plan.services.size, service => run_service(plan, service, timing))
       }
     }))
+
+    Measurement { startups, warnings: Warned.so_far() }
   }
 }
 

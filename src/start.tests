@@ -15,13 +15,13 @@ const usual_timing = Timing { interval: 10ms, timeout: 1h }
 
 fn measure_and_stop(services: Plan, timing: Timing) -> List<Breakdown> {
   with Launched = Launches() {
-    startups = measure(services, timing, number: 1) catch e {
+    measured = measure(services, timing, number: 1) catch e {
       leftovers.stop_groups()
       fail e
     }
 
     leftovers.stop_groups()
-    startups
+    measured.startups
   }
 }
 
@@ -87,6 +87,23 @@ test "the service that timed out is named, even if another fails while it's bein
     interval: 100ms,
     timeout: 1s,
   }) fails process.NotReady { service: "maps", reason: :timed_out(_), .. }
+}
+
+test "a start keeps its warnings, with the failures in the order that they came" {
+  services = scooter()
+  Exec.register("bus", Script { code: 1, steps: [:stdout("up"), :sleep(40ms)] })
+  Exec.register("maps", Script { code: 1, steps: [:stdout("up"), :sleep(20ms)] })
+  held_up = each(false, true)
+  with Launched = Launches() {
+    (measured, _) = tasks.all(
+      () => measure(services, usual_timing, number: 1),
+      () => {
+        _ = tasks.sleep(10ms)
+        if held_up { Process.time_asleep += 1s }
+      },
+    )
+    expect measured.warnings == Warnings { failed: ["maps", "bus"], held_up }
+  }
 }
 
 test "a service that ignores SIGTERM is killed" {
