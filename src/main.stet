@@ -1,22 +1,26 @@
-// Exits with 0 after a report, with 1 if a start failed, and with 2 for a wrong option or list.
+// Exits with 0 after a report, with 1 if a start failed, and with 2 for a wrong option or file.
 import cli
 import io
 import tasks
 import ./leftovers { CleanupError, Leftovers }
 import ./plan { Plan }
 import ./process { Launched, Launches, NotReady, Timing }
+import ./recording
 import ./report
 import ./signals
 import ./start { Measurement }
-import ./summary
+import ./summary { Summary }
 
 // Starts a list of services, and shows what decided when their screen was ready.
 data Options {
-  services: cli.File,      // a JSON file that lists the services and their prerequisites
-  starts: StartCount = 3,  // how many times to start them
-  interval: Period = 5ms,  // the time between samples of each service
-  timeout: Period = 60s,   // how long each service has to become ready
+  services: cli.File,   // a JSON file that lists the services and their prerequisites
+  starts: StartCount?,  // how many times to start them (3 by default)
+  interval: Period?,    // the time between samples of each service (5ms by default)
+  timeout: Period?,     // how long each service has to become ready (60s by default)
+  replay: Bool,         // take a recording in place of SERVICES, and launch nothing
 }
+  where not replay or (starts is none and interval is none and timeout is none),
+    "--replay can't be used with --starts, --interval or --timeout"
 
 Options is cli.Cli {
   services as "SERVICES"
@@ -28,8 +32,14 @@ Options is cli.Cli {
 type StartCount = Int where it >= 1
 type Period = Duration where it > 0s, "must be more than 0s"
 
+fn Options.start_count(self) -> StartCount { @starts else 3 }
+
+fn Options.timing(self) -> Timing {
+  Timing { interval: @interval else 5ms, timeout: @timeout else 60s }
+}
+
 fn measure_starts(services: Plan, options: Options) -> List<Measurement> {
-  claim if succeeds { result.size == options.starts }
+  claim if succeeds { result.size == options.start_count() }
 
   // Each start counts once.
   claim if succeeds {
@@ -38,11 +48,11 @@ fn measure_starts(services: Plan, options: Options) -> List<Measurement> {
       and every at, times in result { measure_and_clean_up.calls[at].result == times }
   }
 
-  timing = Timing { interval: options.interval, timeout: options.timeout }
+  timing = options.timing()
   strays = Leftovers.track()
   var starts = List<Measurement>()
-  for number in 1..=options.starts {
-    if Terminal.is_terminal(:error) { Log.line("start {number} of {options.starts}") }
+  for number in 1..=options.start_count() {
+    if Terminal.is_terminal(:error) { Log.line("start {number} of {options.start_count()}") }
     starts.push(
       leftovers.while_reaping(() => measure_and_clean_up(services, timing, number, strays))
     )
@@ -87,7 +97,14 @@ fn explain(failure: NotReady) {
 
 fn main() -> u8 {
   claim never uses start.measure except [measure_and_clean_up]
+  claim never uses print_report except [run_live, replay]
 
+  options = cli.read<Options>("whylate") catch e { return cli.report(e) }
+  source = io.read(options.services.path()) catch e { return io.report(2, "whylate: {e}") }
+  if options.replay { replay(source, options) } else { run_live(source, options) }
+}
+
+fn run_live(source: [u8], options: Options) -> u8 {
   // There's a report only if every start and its cleanup succeeded, and it's about those starts.
   claim before Console.print(_) { summary.summarize returned _ }
   claim before report.render(shown) {
@@ -102,8 +119,6 @@ fn main() -> u8 {
       }
   }
 
-  options = cli.read<Options>("whylate") catch e { return cli.report(e) }
-  source = io.read(options.services.path()) catch e { return io.report(2, "whylate: {e}") }
   services = plan.parse(source) catch e { return io.report(2, "whylate: {options.services}: {e}") }
 
   // A signal cancels the start, which then needs long enough to stop its services.
@@ -127,8 +142,23 @@ fn main() -> u8 {
   }
 
   starts = measured else return 1
-  Console.print(
-    report.render(summary.summarize(services, starts.map(each => copy each.startups))).trim_end()
-  )
+  print_report(summary.summarize(services, starts.map(each => copy each.startups)))
+}
+
+fn replay(source: [u8], options: Options) -> u8 {
+  claim never uses programs
+
+  recorded = recording.parse(source) catch e {
+    return io.report(2, "whylate: {options.services}: {e}")
+  }
+
+  figures = recorded.summarize() catch e { return io.report(2, "whylate: {e}") }
+  for at, each in recorded.starts { each.warnings().log_again(at + 1) }
+  print_report(figures)
+}
+
+// Returns the exit code.
+fn print_report(figures: Summary) -> u8 {
+  Console.print(report.render(figures).trim_end())
   0
 }

@@ -14,7 +14,7 @@ pub type Marker = Text where it.size > 0, "can't be empty"
 pub type ReadySignal = notify | exit | prints(Marker)
 
 pub data Service { name: Name, command: CommandLine, after: List<Name> = [], ready: ReadySignal }
-data ServiceList is Json { screen: Name, services: List<Service>, reset: CommandLine? }
+pub data ServiceList is Json { screen: Name, services: List<Service>, reset: CommandLine? }
 
 // A service's number in `prerequisites` is its position in `services`.
 // `reset` runs before each start, as to empty the caches that the last one filled.
@@ -57,7 +57,7 @@ pub fn parse(source: [u8]) -> Plan {
   number_services(json.decode_strict<ServiceList>(source))
 }
 
-fn number_services(listed: ServiceList) -> Plan {
+pub fn number_services(listed: ServiceList) -> Plan {
   claim if succeeds {
     result.numbers_match_names()
       and result.services[result.prerequisites.screen].name == listed.screen

@@ -20,6 +20,12 @@ fn Warnings.warn_of_hold_up(edit self, start_number: Int) {
 
 fn Warnings.so_far(self) -> Warnings { self }
 
+// A live run only warns of a hold-up when the start is over, so that comes last.
+pub fn Warnings.log_again(self, start_number: Int) {
+  for service in @failed { log_failure(service) }
+  if @held_up { log_hold_up(start_number) }
+}
+
 fn log_failure(service: Name) {
   Log.line("whylate: warning: {service} failed after it was ready")
 }

@@ -1,0 +1,68 @@
+// A saved run. It knows services by name, and keeps the list in its author's order, since that
+// order settles ties in the report.
+import json { Json }
+import ./breakdown { Breakdown }
+import ./plan { Name, Plan, ServiceList }
+import ./summary { Summary }
+import ./warnings { Warnings }
+
+const max_time = 1_000_000_000_000
+
+pub data Recording { list: ServiceList, starts: Starts }
+pub data Start { times: Map<Text, Times>, held_up: Bool = false, failed: List<Name> = [] }
+
+Recording is Json { is_saved = true }
+
+pub type Starts = List<Start> where it.size > 0, "can't be empty"
+
+pub type Times = Breakdown
+  where it.computing <= max_time
+      and it.queueing <= max_time
+      and it.storage <= max_time
+      and it.sleep <= max_time
+      and it.unexplained <= max_time, "can't have a time of over 10^12 microseconds"
+
+pub type Problem = unknown_service(start: Int, name: Text) | missing_service(start: Int, name: Text)
+
+pub Problem is Shown {
+  fn text(self) -> LogLine {
+    match self {
+      :unknown_service(start, name) => "start {start} names {name}, which isn't a service"
+      :missing_service(start, name) => "start {start} has no times for {name}"
+    }
+  }
+}
+
+pub fn parse(source: [u8]) -> Recording {
+  recorded = json.decode_strict<Recording>(source)
+  names = Set.of(plan.number_services(recorded.list).services.map(service => "{service.name}"))
+  for at, start in recorded.starts { start.check_names(at + 1, names) }
+  recorded
+}
+
+fn Start.check_names(self, number: Int, services: Set<Text>) {
+  for name, _ in @times {
+    if not services.has(name) { fail Problem.unknown_service(number, name) }
+  }
+
+  for name in @failed {
+    if not services.has(name) { fail Problem.unknown_service(number, name) }
+  }
+
+  for name in services {
+    if not @times.has(name) { fail Problem.missing_service(number, name) }
+  }
+}
+
+pub fn Recording.summarize(self) -> Summary {
+  numbered = plan.number_services(@list)
+  summary.summarize(numbered, @starts.map(start => start.startups(numbered)))
+}
+
+fn Start.startups(self, numbered: Plan) -> List<Breakdown> {
+  numbered.services.map(
+    service => copy (@times.get(service.name) else panic("each service has times"))
+  )
+}
+
+pub fn Start.warnings(self) -> Warnings { Warnings { failed: @failed, held_up: @held_up } }

@@ -1,0 +1,152 @@
+// These run the real main on recordings.
+import server/scenarios { CommandResult, run_command, write_file }
+import ./main
+
+with scenarios
+
+const scooter = `
+  {"list": {"screen": "dashboard", "reset": ["false"], "services": [
+    {"name": "storage", "command": ["./storage"], "after": [], "ready": "notify"},
+    {"name": "can-bus", "command": ["./can-bus"], "after": [], "ready": "notify"},
+    {"name": "battery", "command": ["./battery"], "after": ["can-bus"], "ready": "notify"},
+    {"name": "maps", "command": ["./maps"], "after": ["storage"], "ready": "notify"},
+    {"name": "gps", "command": ["./gps"], "after": ["maps"], "ready": "notify"},
+    {"name": "telemetry", "command": ["./telemetry"], "after": ["storage"], "ready": "notify"},
+    {"name": "dashboard", "command": ["./dashboard"], "after": ["battery", "gps"],
+      "ready": "notify"}
+  ]}, "starts": [
+    {"times": {
+      "storage": {"computing": 500000, "storage": 1000000},
+      "can-bus": {"computing": 100040, "sleep": 1200070},
+      "battery": {"sleep": 2500000},
+      "maps": {"computing": 3500000, "queueing": 2000000, "storage": 700000},
+      "gps": {"computing": 30000, "sleep": 3000000, "unexplained": 30},
+      "telemetry": {"computing": 2000000, "queueing": 2000000, "sleep": 1000000},
+      "dashboard": {"computing": 800000}
+    }},
+    {"times": {
+      "storage": {"computing": 500000, "storage": 900000},
+      "can-bus": {"computing": 100040, "sleep": 1200070},
+      "battery": {"sleep": 9000000},
+      "maps": {"computing": 3500000, "queueing": 2000000, "storage": 700000},
+      "gps": {"computing": 30000, "sleep": 1000000, "unexplained": 30},
+      "telemetry": {"computing": 2000000, "queueing": 2000000, "sleep": 1000000},
+      "dashboard": {"computing": 800000}
+    }, "held_up": true},
+    {"times": {
+      "storage": {"computing": 500000, "storage": 1100000},
+      "can-bus": {"computing": 100040, "sleep": 1200070},
+      "battery": {"sleep": 2600000},
+      "maps": {"computing": 3500000, "queueing": 2000000, "storage": 700000},
+      "gps": {"computing": 30000, "sleep": 3400000, "unexplained": 30},
+      "telemetry": {"computing": 2000000, "queueing": 2000000, "sleep": 1000000},
+      "dashboard": {"computing": 800000}
+    }, "failed": ["telemetry"]}
+  ]}
+  `
+
+const scooter_report = """
+  dashboard was ready after 11553.3 ms (the mean of 3 starts, from 11100.1 to 12030.0).
+
+  Deciding chain in 2 of 3 starts: storage -> maps -> gps -> dashboard
+  Deciding chain in 1 of 3 starts: can-bus -> battery -> dashboard
+
+  Where the time went (mean, in ms)
+  service    startup  computing  queueing  storage   sleep  unexplained
+  can-bus     1300.1      100.0       0.0      0.0  1200.1          0.0
+  storage     1500.0      500.0       0.0   1000.0     0.0          0.0
+  battery     4700.0        0.0       0.0      0.0  4700.0          0.0
+  telemetry   5000.0     2000.0    2000.0      0.0  1000.0          0.0
+  maps        6200.0     3500.0    2000.0    700.0     0.0          0.0
+  gps         2496.6       30.0       0.0      0.0  2466.6          0.0
+  dashboard    800.0      800.0       0.0      0.0     0.0          0.0
+
+  Where to save (in ms; a saving is what the screen gains if that service alone takes no time)
+  service    on the chain  least slack  mean slack  mean saving
+  can-bus          1 of 3          0.0      4753.2        433.3
+  storage          2 of 3          0.0       556.6       1033.3
+  battery          1 of 3          0.0      4753.2        556.6
+  telemetry        0 of 3   not needed  not needed          0.0
+  maps             2 of 3          0.0       556.6       4133.3
+  gps              2 of 3          0.0       556.6       2153.3
+  dashboard        3 of 3          0.0         0.0        800.0
+
+  Timeline (mean, in ms; # was on a reported chain)
+  service    ready at
+  can-bus      1300.1  |#####                                   |
+  storage      1500.0  |######                                  |
+  battery      6000.1  |    #################                   |
+  telemetry    6500.0  |     ------------------                 |
+  maps         7700.0  |     ######################             |
+  gps         10196.6  |                          ##########    |
+  dashboard   11553.3  |                                     ###|
+
+  """
+
+const scooter_warnings = """
+  whylate: warning: the profiler was held up during start 2, so that start's times and chain may be wrong
+  whylate: warning: telemetry failed after it was ready
+
+  """
+
+fn replay(recording: Str, options: Str = "") -> CommandResult {
+  var outcome = CommandResult {}
+  scenarios.run(main.main, autostart: false, () => {
+    write_file("boot.json", recording)
+    outcome = run_command("--replay boot.json {options}")
+    expect Exec.calls.is_empty()
+  })
+
+  outcome
+}
+
+fn is_refusal(outcome: CommandResult, reason: Str) -> Bool {
+  outcome.exit_code == 2
+    and outcome.stdout == ""
+    and outcome.stderr.contains(reason)
+    and not outcome.stderr.contains("warning")
+}
+
+test "a replay prints the recording's report and warnings" {
+  expect replay(scooter) == CommandResult { stdout: scooter_report, stderr: scooter_warnings }
+}
+
+test "a replay refuses the options of a live run, even with their default values" {
+  option = each("--starts 3", "-n 1", "--interval 5ms", "--timeout 60s")
+  expect is_refusal(replay(scooter, option), "--replay can't be used with")
+}
+
+test "a wrong recording is refused" {
+  (right, wrong, reason) = each(
+    (`"screen": "dashboard"`, `"screen": "radio"`, "the screen is radio"),
+    (`"after": ["maps"]`, `"after": ["dashboard"]`, "cycle"),
+    (`"reset"`, `"rest"`, "list"),
+    (`"starts"`, `"version": 1, "starts"`, "boot.json"),
+    (`"held_up"`, `"held"`, "starts[1]"),
+    (`"sleep": 2600000`, `"idle": 2600000`, "starts[2]"),
+    (`"battery": {"sleep": 2600000},`, "", "start 3 has no times for battery"),
+    (`"battery": {"sleep": 2600000}`, `"battery": {}, "battery": {}`, "boot.json"),
+    (`"battery": {"sleep": 2600000}`, `"battery": {}, "radio": {}`, "start 3 names radio"),
+    (`"failed": ["telemetry"]`, `"failed": ["radio"]`, "start 3 names radio"),
+  )
+  expect is_refusal(replay(scooter.replace(right, wrong)), reason)
+}
+
+test "a recording with no starts is refused" {
+  expect is_refusal(replay(scooter.cut_text(`"starts"`).0 + `"starts": []}`), "can't be empty")
+}
+
+test "a time is a whole number from 0 to 10^12" {
+  category = each("computing", "queueing", "storage", "sleep", "unexplained")
+  (time, exit_code) = each(
+    ("0", 0),
+    ("1000000000000", 0),
+    ("1000000000001", 2),
+    ("-1", 2),
+    ("1.5", 2),
+    (`"1"`, 2),
+    ("null", 2),
+  )
+  expect replay(scooter.replace(`"sleep": 2600000`, "\"{category}\": {time}")).exit_code
+    == exit_code
+}
