@@ -1,11 +1,12 @@
-// Exits with 0 after a report, with 1 if a start failed, and with 2 for a wrong option or file.
+// Exits with 0 after a report, with 1 if a start failed, with 2 for a wrong option or file, and
+// with 101 if the report or the recording can't be written.
 import cli
 import io
 import tasks
 import ./leftovers { CleanupError, Leftovers }
-import ./plan { Plan }
+import ./plan { Plan, ServiceList }
 import ./process { Launched, Launches, NotReady, Timing }
-import ./recording
+import ./recording { Recording }
 import ./report
 import ./signals
 import ./start { Measurement }
@@ -17,16 +18,18 @@ data Options {
   starts: StartCount?,  // how many times to start them (3 by default)
   interval: Period?,    // the time between samples of each service (5ms by default)
   timeout: Period?,     // how long each service has to become ready (60s by default)
+  save: cli.File?,      // also write a recording of the run
   replay: Bool,         // take a recording in place of SERVICES, and launch nothing
 }
-  where not replay or (starts is none and interval is none and timeout is none),
-    "--replay can't be used with --starts, --interval or --timeout"
+  where not replay or (starts is none and interval is none and timeout is none and save is none),
+    "--replay can't be used with --starts, --interval, --timeout or --save"
 
 Options is cli.Cli {
   services as "SERVICES"
   starts as "-n --starts"
   interval as "--interval DURATION"
   timeout as "--timeout DURATION"
+  save as "--save FILE"
 }
 
 type StartCount = Int where it >= 1
@@ -36,6 +39,13 @@ fn Options.start_count(self) -> StartCount { @starts else 3 }
 
 fn Options.timing(self) -> Timing {
   Timing { interval: @interval else 5ms, timeout: @timeout else 60s }
+}
+
+fn Options.saves_over_list(self) -> Bool {
+  file = @save else return false
+
+  // A path that can't be looked up can't be written either, and that's reported after the run.
+  io.is_same_file(file.path(), @services.path()) catch _ { false }
 }
 
 fn measure_starts(services: Plan, options: Options) -> List<Measurement> {
@@ -113,13 +123,24 @@ fn run_live(source: [u8], options: Options) -> u8 {
 
   claim before summary.summarize(summarized, times) {
     measure_and_clean_up never failed
-      and (any plan.parse(_) returned parsed { parsed == summarized })
+      and (any plan.parse(_) returned parsed {
+        any plan.number_services(given) returned numbered {
+          given == parsed and numbered == summarized
+        }
+      })
       and any measure_starts(started, _) returned measurements {
         started == summarized and measurements.map(each => each.startups) == times
       }
   }
 
-  services = plan.parse(source) catch e { return io.report(2, "whylate: {options.services}: {e}") }
+  listed = plan.parse(source) catch e { return io.report(2, "whylate: {options.services}: {e}") }
+  services = plan.number_services(listed) catch e {
+    return io.report(2, "whylate: {options.services}: {e}")
+  }
+
+  if options.saves_over_list() {
+    return io.report(2, "whylate: --save would overwrite the list")
+  }
 
   // A signal cancels the start, which then needs long enough to stop its services.
   (measured, received) = signals.until_fatal(leftovers.longest_cleanup * 2, () => {
@@ -142,7 +163,18 @@ fn run_live(source: [u8], options: Options) -> u8 {
   }
 
   starts = measured else return 1
-  print_report(summary.summarize(services, starts.map(each => copy each.startups)))
+  figures = summary.summarize(services, starts.map(each => copy each.startups))
+  if options.save is some(file) {
+    io.save(file.path(), Recording.of(listed, services, starts).encode()) catch e {
+      Log.line("whylate: the recording wasn't saved: {e}")
+
+      // Unlike a print, this doesn't end the program with another code if the pipe is closed.
+      io.write_stdout(report.render(figures)) catch lost { Log.line("whylate: {lost}") }
+      return 101
+    }
+  }
+
+  print_report(figures)
 }
 
 fn replay(source: [u8], options: Options) -> u8 {

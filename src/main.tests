@@ -6,7 +6,7 @@ import sim
 import sockets
 import tasks
 import unix
-import server/scenarios { CommandResult, run_command, start_command, write_file }
+import server/scenarios { CommandResult, read_file, run_command, start_command, write_file }
 import ./fake_machine
 
 with scenarios
@@ -325,5 +325,89 @@ test "a long interval, a slow service, or a pause during reset or the cleanup is
 
     expect profiler.wait_for_exit(1m) == 0
     expect profiler.stderr() == ""
+  })
+}
+
+// Startups are drawn from two lengths, so that the report has ties to break.
+data DrawnRun { is_slow: Bool, fails_after_ms: u8? }
+
+test "a replay prints the saved run's report and warnings" (
+  starts: [[DrawnRun; 3]; 2],
+  is_held_up: Bool,
+) {
+  with_scooter(() => {
+    for drawn in starts {
+      for at, name in ["dashboard", "bus", "radio"] {
+        startup = if drawn[at].is_slow { 104ms } else { 0ms }
+        lifetime = drawn[at].fails_after_ms.map(ms => 1ms * Int(ms)) else 1h
+        Exec.register_once(name, Script {
+          code: 1,
+          steps: [:sleep(startup), :stdout("up"), :sleep(lifetime)],
+        })
+      }
+    }
+
+    profiler = start_command("scooter.json -n 2 --save boot.json")
+    wait_for_launch("maps", 2)
+    if is_held_up { pause_profiler(1s) }
+    expect profiler.wait_for_exit(1m) == 0
+    expect run_command("--replay boot.json")
+      == CommandResult { stdout: profiler.stdout(), stderr: profiler.stderr() }
+  })
+}
+
+test "saving replaces the file, and doesn't change the report" {
+  with_scooter(() => {
+    write_file("boot.json", "earlier")
+    expect run_command("scooter.json --save boot.json") == CommandResult { stdout: scooter_report }
+    expect run_command("boot.json --replay") == CommandResult { stdout: scooter_report }
+  })
+}
+
+test "a run that fails or is interrupted leaves the file as it was" {
+  with_scooter(() => {
+    write_file("boot.json", "earlier")
+    profiler = start_command("scooter.json --save boot.json")
+    wait_for_launch("dashboard", 3)
+    profiler.signal(:int)
+    expect profiler.wait_for_exit(1m) == 130
+
+    Exec.register("maps", Script { code: 4 })
+    Exec.register_once("maps", Script {})
+    expect run_command("scooter.json --save boot.json").exit_code == 1
+    expect run_command("scooter.json --save new.json").exit_code == 1
+    expect read_file("boot.json") == "earlier" and read_file("new.json") is none
+  })
+}
+
+test "a failed write leaves the file as it was, and still prints the report" {
+  with_scooter(() => {
+    write_file("boot.json", "earlier")
+    scenarios.main_host().edit_disk(disk => disk.free_bytes = 100)
+    run = run_command("scooter.json --save boot.json")
+    expect run.exit_code == 101 and run.stdout == scooter_report
+    expect run.stderr.starts_with("whylate: the recording wasn't saved")
+    expect read_file("boot.json") == "earlier"
+  })
+}
+
+test "a time that's too long for a recording is a failed write" {
+  with_scooter(() => {
+    Exec.register("bus", Script { steps: [:stdout("up")] })
+    profiler = start_command("scooter.json -n 1 --timeout 999h --save boot.json")
+    wait_for_launch("maps", 1)
+    pause_profiler(300h)
+    expect profiler.wait_for_exit(1m) == 101
+    expect profiler.stdout().starts_with("dashboard was ready") and read_file("boot.json") is none
+    expect profiler.stderr().contains("over 10^12 microseconds")
+  })
+}
+
+test "saving over the list is refused" {
+  name = each("scooter.json", "./scooter.json")
+  with_scooter(() => {
+    expect run_command("scooter.json --save {name}")
+      == CommandResult { exit_code: 2, stderr: "whylate: --save would overwrite the list\n" }
+    expect Exec.calls.is_empty() and read_file("scooter.json") == scooter
   })
 }

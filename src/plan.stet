@@ -51,11 +51,7 @@ pub spec fn are_names_of(names: [Text], numbers: [Size], services: [Service]) ->
   }
 }
 
-pub fn parse(source: [u8]) -> Plan {
-  claim if succeeds { result.numbers_match_names() }
-
-  number_services(json.decode_strict<ServiceList>(source))
-}
+pub fn parse(source: [u8]) -> ServiceList { json.decode_strict<ServiceList>(source) }
 
 pub fn number_services(listed: ServiceList) -> Plan {
   claim if succeeds {

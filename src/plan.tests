@@ -12,7 +12,8 @@ fn entry(name: Str, after: List<Text> = []) -> Text {
 }
 
 fn parse_entries(screen: Str, entries: [Text]) -> Plan {
-  parse(`{"screen": ` + json.quote(screen) + `, "services": [` + entries.join(",") + "]}")
+  source = `{"screen": ` + json.quote(screen) + `, "services": [` + entries.join(",") + "]}"
+  number_services(parse(source))
 }
 
 test "each way of announcing readiness is read" {

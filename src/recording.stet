@@ -3,6 +3,7 @@
 import json { Json }
 import ./breakdown { Breakdown }
 import ./plan { Name, Plan, ServiceList }
+import ./start { Measurement }
 import ./summary { Summary }
 import ./warnings { Warnings }
 
@@ -32,6 +33,29 @@ pub Problem is Shown {
     }
   }
 }
+
+pub type TooLong { service: Text }
+
+pub TooLong is Shown {
+  fn text(self) -> LogLine { "{@service} has a time of over 10^12 microseconds" }
+}
+
+// `numbered` is the list's plan, in whose order the services were measured.
+pub fn Recording.of(list: ServiceList, numbered: Plan, measurements: [Measurement]) -> Recording {
+  Recording { list, starts: measurements.map(measured => Start.of(numbered, measured)) }
+}
+
+fn Start.of(numbered: Plan, measured: Measurement) -> Start {
+  var times = Map<Text, Times>()
+  for number, service in numbered.services {
+    times[service.name] = Times.of(measured.startups[number])
+      else fail TooLong { service: service.name }
+  }
+
+  Start { times, held_up: measured.warnings.held_up, failed: measured.warnings.failed }
+}
+
+pub fn Recording.encode(self) -> Text { json.pretty(json.encode(self)) + "\n" }
 
 pub fn parse(source: [u8]) -> Recording {
   recorded = json.decode_strict<Recording>(source)

@@ -112,7 +112,7 @@ test "a replay prints the recording's report and warnings" {
 }
 
 test "a replay refuses the options of a live run, even with their default values" {
-  option = each("--starts 3", "-n 1", "--interval 5ms", "--timeout 60s")
+  option = each("--starts 3", "-n 1", "--interval 5ms", "--timeout 60s", "--save new.json")
   expect is_refusal(replay(scooter, option), "--replay can't be used with")
 }
 
