@@ -11,6 +11,34 @@ pub data Breakdown {
   unexplained: Micros = 0,
 }
 
+pub type Category = computing | queueing | storage | sleep | unexplained
+
+pub fn Breakdown.time_in(self, category: Category) -> edit Micros {
+  match category {
+    :computing => @computing
+    :queueing => @queueing
+    :storage => @storage
+    :sleep => @sleep
+    :unexplained => @unexplained
+  }
+}
+
+// Takes `amount` from the category, or all that it has if that's less or there's no amount.
+pub fn Breakdown.cut_by(self, category: Category, amount: Micros?) -> Breakdown {
+  claim every other: Category {
+    other == category or result.time_in(other) == @time_in(other)
+  }
+
+  claim result.time_in(category)
+    == if amount is some(most) { max(@time_in(category) - most, 0) } else { 0 }
+  claim added_up(result) <= added_up(self)
+
+  var shorter = self
+  edit time = shorter.time_in(category)
+  time -= min(amount else time, time)
+  shorter
+}
+
 // What the categories add up to, in exact arithmetic.
 pub spec fn added_up(time: Breakdown) -> Int {
   time.computing + time.queueing + time.storage + time.sleep + time.unexplained

@@ -3,6 +3,8 @@
 import cli
 import io
 import tasks
+import ./breakdown { Micros }
+import ./changes
 import ./leftovers { CleanupError, Leftovers }
 import ./plan { Plan, ServiceList }
 import ./process { Launched, Launches, NotReady, Timing }
@@ -20,9 +22,11 @@ data Options {
   timeout: Period?,     // how long each service has to become ready (60s by default)
   save: cli.File?,      // also write a recording of the run
   replay: Bool,         // take a recording in place of SERVICES, and launch nothing
+  cut: List<Text>,      // predict with less time in a category, or with none
 }
   where not replay or (starts is none and interval is none and timeout is none and save is none),
-    "--replay can't be used with --starts, --interval, --timeout or --save"
+    "--replay can't be used with --starts, --interval, --timeout or --save",
+    replay or cut.is_empty(), "--cut needs --replay"
 
 Options is cli.Cli {
   services as "SERVICES"
@@ -30,6 +34,7 @@ Options is cli.Cli {
   interval as "--interval DURATION"
   timeout as "--timeout DURATION"
   save as "--save FILE"
+  cut as "--cut SERVICE:CATEGORY[=DURATION]"
 }
 
 type StartCount = Int where it >= 1
@@ -184,13 +189,23 @@ fn replay(source: [u8], options: Options) -> u8 {
     return io.report(2, "whylate: {options.services}: {e}")
   }
 
-  figures = recorded.summarize() catch e { return io.report(2, "whylate: {e}") }
+  (figures, measured_mean) = summarize_with_changes(recorded, options) catch e {
+    return io.report(2, "whylate: {e}")
+  }
+
   for at, each in recorded.starts { each.warnings().log_again(at + 1) }
-  print_report(figures)
+  print_report(figures, measured_mean)
+}
+
+// If there are any changes, this also returns the screen's mean time without them.
+fn summarize_with_changes(recorded: Recording, options: Options) -> (Summary, Micros?) {
+  wanted = changes.parse(recorded, options.cut)
+  if wanted.is_empty() { return (recorded.summarize(), none) }
+  (wanted.applied_to(recorded).summarize(), recorded.summarize().screen_ready_at.mean)
 }
 
 // Returns the exit code.
-fn print_report(figures: Summary) -> u8 {
-  Console.print(report.render(figures).trim_end())
+fn print_report(figures: Summary, measured_mean: Micros? = none) -> u8 {
+  Console.print(report.render(figures, measured_mean).trim_end())
   0
 }

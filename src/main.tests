@@ -175,6 +175,7 @@ test "a wrong option or list launches nothing" {
       "cut.json",
       "scooter.json -n 0",
       "scooter.json --interval 0s",
+      "scooter.json --cut maps:sleep",
     ] {
       expect run_command(arguments).exit_code == 2
     }

@@ -150,3 +150,77 @@ test "a time is a whole number from 0 to 10^12" {
   expect replay(scooter.replace(`"sleep": 2600000`, "\"{category}\": {time}")).exit_code
     == exit_code
 }
+
+const parallel = `
+  {"list": {"screen": "ui", "services": [
+    {"name": "a", "command": ["./a"], "after": [], "ready": "notify"},
+    {"name": "b", "command": ["./b"], "after": [], "ready": "notify"},
+    {"name": "ui", "command": ["./ui"], "after": ["a", "b"], "ready": "notify"}
+  ]}, "starts": [{"times": {
+    "a": {"sleep": 1000000}, "b": {"computing": 40000, "sleep": 950000}, "ui": {"computing": 100000}
+  }}]}
+  `
+
+const parallel_cuts = "--cut a:sleep=300ms --cut b:sleep --cut a:sleep=200ms"
+
+const parallel_prediction = """
+  Prediction: 500.0 ms sooner than the measured 1100.0 ms.
+
+  ui would be ready after 600.0 ms.
+
+  Deciding chain in 1 of 1 start: a -> ui
+
+  Where the time went (mean, in ms)
+  service  startup  computing  queueing  storage  sleep  unexplained
+  b           40.0       40.0       0.0      0.0    0.0          0.0
+  a          500.0        0.0       0.0      0.0  500.0          0.0
+  ui         100.0      100.0       0.0      0.0    0.0          0.0
+
+  Where to save (in ms; a saving is what the screen gains if that service alone takes no time)
+  service  on the chain  least slack  mean slack  mean saving
+  b              0 of 1        460.0       460.0          0.0
+  a              1 of 1          0.0         0.0        460.0
+  ui             1 of 1          0.0         0.0        100.0
+
+  Timeline (mean, in ms; # was on a reported chain)
+  service  ready at
+  b            40.0  |---                                     |
+  a           500.0  |##################################      |
+  ui          600.0  |                                 #######|
+
+  """
+
+test "cuts add up, and apply together" {
+  expect replay(parallel, parallel_cuts) == CommandResult { stdout: parallel_prediction }
+}
+
+test "a cut takes no more than there is, and the label compares the printed means" {
+  (options, gain) = each(
+    ("--cut ui:computing=1h", "100.0"),
+    ("--cut ui:computing=1us", "0.1"),
+    ("--cut ui:computing=0s", "0.0"),
+    ("--cut ui:sleep", "0.0"),
+    ("--cut ui:computing=30000y ".repeat(20), "100.0"),
+  )
+  expect replay(parallel, options).stdout
+    .starts_with("Prediction: {gain} ms sooner than the measured 1100.0 ms.\n\nui would be ready")
+}
+
+test "a name may contain colons, an equals sign or a category" {
+  renamed = parallel.replace(`"ui"`, `"a:sleep=1s"`)
+  expect replay(renamed, "--cut a:sleep=1s:computing=3ms").stdout.starts_with("Prediction: 3.0 ms")
+  expect replay(renamed, "--cut a:sleep=1s").stdout.starts_with("Prediction: 10.0 ms")
+}
+
+test "a wrong cut is refused" {
+  cut = each(
+    "gps",
+    "gps:",
+    "radio:sleep",
+    "gps:startup",
+    "gps:sleep=",
+    "gps:sleep=5",
+    "gps:sleep=-1s",
+  )
+  expect is_refusal(replay(scooter, "--cut {cut}"), "isn't SERVICE:CATEGORY")
+}

@@ -7,15 +7,33 @@ import ./summary { ServiceSummary, Summary }
 const micros_per_tenth = 100
 const bar_columns = 40
 
-pub fn render(summary: Summary) -> Text {
-  [headline(summary), chains(summary), categories(summary), savings(summary), bars(summary)].join(
-    "\n"
-  )
+// If the summary is a prediction, `measured_mean` is the screen's mean time before the changes.
+pub fn render(summary: Summary, measured_mean: Micros? = none) -> Text {
+  verb = if measured_mean is none { "was" } else { "would be" }
+  var sections: List<Text> = [
+    headline(summary, verb),
+    chains(summary),
+    categories(summary),
+    savings(summary),
+    bars(summary),
+  ]
+  if measured_mean is some(measured) {
+    sections.insert(0, prediction(summary.screen_ready_at.mean, measured))
+  }
+
+  sections.join("\n")
 }
 
-fn headline(summary: Summary) -> Text {
+fn prediction(predicted: Micros, measured: Micros) -> Text {
+  // Each is rounded first, so that the printed figures add up.
+  gain = measured / micros_per_tenth - predicted / micros_per_tenth
+  direction = if gain < 0 { "later" } else { "sooner" }
+  "Prediction: {format_tenths(gain.abs())} ms {direction} than the measured {format_ms(measured)} ms.\n"
+}
+
+fn headline(summary: Summary, verb: Str) -> Text {
   ready_at = summary.screen_ready_at
-  opening = "{summary.screen} was ready after {format_ms(ready_at.mean)} ms"
+  opening = "{summary.screen} {verb} ready after {format_ms(ready_at.mean)} ms"
   if summary.starts == 1 { return "{opening}.\n" }
   range = "{format_ms(ready_at.least)} to {format_ms(ready_at.most)}"
   "{opening} (the mean of {summary.starts} starts, from {range}).\n"
