@@ -1,14 +1,19 @@
 // Changes to try on a recording. They make another recording, which is reported as any other is.
 import time
 import ./breakdown { Category, Micros }
+import ./plan { Name, Service, ServiceList }
 import ./recording { Recording, Start }
 
 data Cut { service: Text, category: Category, amount: Micros? }
+data Link { service: Text, prerequisite: Name }
 
-pub type Changes { cuts: List<Cut> }
+// `adds` is in the order given.
+pub type Changes { cuts: List<Cut>, drops: Set<Link>, adds: Set<Link> }
 
 table Kind | form: LogLine {
-  cut      | "SERVICE:CATEGORY or SERVICE:CATEGORY=DURATION, with a recorded service and a category of the report"
+  cut      | "SERVICE:CATEGORY[=DURATION], with a recorded service and one of the five categories"
+  drop     | "SERVICE:PREREQUISITE, with a prerequisite that the recorded service has"
+  add      | "SERVICE:PREREQUISITE, with two recorded services, of which the first lacks the second"
 }
 
 pub type Problem = invalid(Kind, Text) | ambiguous(Kind, Text)
@@ -22,13 +27,25 @@ pub Problem is Shown {
   }
 }
 
-pub fn parse(recorded: Recording, cuts: [Text]) -> Changes {
-  services = Set.of(recorded.list.services.map(service => "{service.name}"))
+// Each change is checked against the recorded list, and not against what the others leave of it.
+pub fn parse(listed: ServiceList, cuts: [Text], drops: [Text], adds: [Text]) -> Changes {
+  afters = Map.of(listed.services, service => ("{service.name}", copy service.after))
   Changes {
     cuts: cuts.map(given => only_reading(:cut, given, (service, rest) => {
-      if services.has(service) { parse_cut(service, rest) } else { none }
+      if afters.has(service) { parse_cut(service, rest) } else { none }
     })),
+    drops: Set.of(drops.map(given => parse_link(:drop, given, afters))),
+    adds: Set.of(adds.map(given => parse_link(:add, given, afters))),
   }
+}
+
+fn parse_link(kind: Kind, given: Str, afters: Map<Text, List<Name>>) -> Link {
+  only_reading(kind, given, (service, prerequisite) => {
+    after = try afters.get(service)
+    is_valid =
+      afters.has(prerequisite) and after.any(need => need == prerequisite) == (kind is :drop)
+    if is_valid { Link { service, prerequisite } } else { none }
+  })
 }
 
 // Names may contain colons, so `read_sides` is tried on the two sides of each colon.
@@ -52,10 +69,28 @@ fn parse_cut(service: Str, rest: Str) -> Cut? {
   Cut { service, category, amount: try Micros.of(amount.micros()) }
 }
 
-pub fn Changes.is_empty(self) -> Bool { @cuts.is_empty() }
+pub fn Changes.is_empty(self) -> Bool {
+  @cuts.is_empty() and @drops.is_empty() and @adds.is_empty()
+}
 
+// The result's list may have a cycle, which is refused when it's summarized.
 pub fn Changes.applied_to(self, recorded: Recording) -> Recording {
-  Recording { list: recorded.list, starts: recorded.starts.map(start => with_cuts(start, @cuts)) }
+  services =
+    recorded.list.services.map(service => Service { ..service, after: @prerequisites_of(service) })
+  Recording {
+    list: ServiceList { ..recorded.list, services },
+    starts: recorded.starts.map(start => with_cuts(start, @cuts)),
+  }
+}
+
+fn Changes.prerequisites_of(self, service: Service) -> List<Name> {
+  kept = service.after.filter(prerequisite => not @drops.has(Link {
+    service: service.name,
+    prerequisite,
+  }))
+
+  added = @adds.filter(link => link.service == service.name)
+  kept + added.map(link => copy link.prerequisite)
 }
 
 fn with_cuts(start: Start, cuts: [Cut]) -> Start {

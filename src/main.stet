@@ -23,10 +23,13 @@ data Options {
   save: cli.File?,      // also write a recording of the run
   replay: Bool,         // take a recording in place of SERVICES, and launch nothing
   cut: List<Text>,      // predict with less time in a category, or with none
+  drop: List<Text>,     // predict without a prerequisite
+  add: List<Text>,      // predict with another prerequisite
 }
   where not replay or (starts is none and interval is none and timeout is none and save is none),
     "--replay can't be used with --starts, --interval, --timeout or --save",
-    replay or cut.is_empty(), "--cut needs --replay"
+    replay or (cut.is_empty() and drop.is_empty() and add.is_empty()),
+    "--cut, --drop and --add need --replay"
 
 Options is cli.Cli {
   services as "SERVICES"
@@ -35,6 +38,8 @@ Options is cli.Cli {
   timeout as "--timeout DURATION"
   save as "--save FILE"
   cut as "--cut SERVICE:CATEGORY[=DURATION]"
+  drop as "--drop SERVICE:PREREQUISITE"
+  add as "--add SERVICE:PREREQUISITE"
 }
 
 type StartCount = Int where it >= 1
@@ -199,7 +204,7 @@ fn replay(source: [u8], options: Options) -> u8 {
 
 // If there are any changes, this also returns the screen's mean time without them.
 fn summarize_with_changes(recorded: Recording, options: Options) -> (Summary, Micros?) {
-  wanted = changes.parse(recorded, options.cut)
+  wanted = changes.parse(recorded.list, options.cut, options.drop, options.add)
   if wanted.is_empty() { return (recorded.summarize(), none) }
   (wanted.applied_to(recorded).summarize(), recorded.summarize().screen_ready_at.mean)
 }

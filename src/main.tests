@@ -176,6 +176,8 @@ test "a wrong option or list launches nothing" {
       "scooter.json -n 0",
       "scooter.json --interval 0s",
       "scooter.json --cut maps:sleep",
+      "scooter.json --drop radio:bus",
+      "scooter.json --add radio:maps",
     ] {
       expect run_command(arguments).exit_code == 2
     }

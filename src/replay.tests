@@ -224,3 +224,124 @@ test "a wrong cut is refused" {
   )
   expect is_refusal(replay(scooter, "--cut {cut}"), "isn't SERVICE:CATEGORY")
 }
+
+const scooter_changes =
+  "--cut gps:sleep=2s --cut maps:queueing --drop gps:maps --add gps:storage --add dashboard:maps"
+
+const scooter_prediction = """
+  Prediction: 3486.6 ms sooner than the measured 11553.3 ms.
+
+  dashboard would be ready after 8066.7 ms (the mean of 3 starts, from 6500.0 to 11100.1).
+
+  Deciding chain in 2 of 3 starts: storage -> maps -> dashboard
+  Deciding chain in 1 of 3 starts: can-bus -> battery -> dashboard
+
+  Where the time went (mean, in ms)
+  service    startup  computing  queueing  storage   sleep  unexplained
+  can-bus     1300.1      100.0       0.0      0.0  1200.1          0.0
+  storage     1500.0      500.0       0.0   1000.0     0.0          0.0
+  gps          830.0       30.0       0.0      0.0   800.0          0.0
+  maps        4200.0     3500.0       0.0    700.0     0.0          0.0
+  battery     4700.0        0.0       0.0      0.0  4700.0          0.0
+  telemetry   5000.0     2000.0    2000.0      0.0  1000.0          0.0
+  dashboard    800.0      800.0       0.0      0.0     0.0          0.0
+
+  Where to save (in ms; a saving is what the screen gains if that service alone takes no time)
+  service    on the chain  least slack  mean slack  mean saving
+  can-bus          1 of 3          0.0      1266.5        433.3
+  storage          2 of 3          0.0      1566.7       1033.3
+  gps              0 of 3       2769.9      4936.6          0.0
+  maps             2 of 3          0.0      1566.7       1266.5
+  battery          1 of 3          0.0      1266.5       1566.7
+  telemetry        0 of 3   not needed  not needed          0.0
+  dashboard        3 of 3          0.0         0.0        800.0
+
+  Timeline (mean, in ms; # was on a reported chain)
+  service    ready at
+  can-bus      1300.1  |#######                                 |
+  storage      1500.0  |########                                |
+  gps          2330.0  |       -----                            |
+  maps         5700.0  |       ######################           |
+  battery      6000.1  |      ########################          |
+  telemetry    6500.0  |       --------------------------       |
+  dashboard    8066.7  |                                    ####|
+
+  """
+
+test "cuts, drops and adds apply together, and the warnings stay" {
+  expect replay(scooter, scooter_changes)
+    == CommandResult { stdout: scooter_prediction, stderr: scooter_warnings }
+}
+
+const buses = `
+  {"list": {"screen": "ui", "services": [
+    {"name": "can", "command": ["./can"], "after": [], "ready": "notify"},
+    {"name": "can:0", "command": ["./can:0"], "after": [], "ready": "notify"},
+    {"name": "ui", "command": ["./ui"], "after": ["can"], "ready": "notify"}
+  ]}, "starts": [{"times": {
+    "can": {"sleep": 100090},
+    "can:0": {"computing": 20000, "sleep": 400010},
+    "ui": {"computing": 50000}
+  }}]}
+  `
+
+test "an add can make the screen later" {
+  expect replay(buses, "--add ui:can:0 --cut can:0:sleep=100ms").stdout == """
+    Prediction: 220.0 ms later than the measured 150.0 ms.
+
+    ui would be ready after 370.0 ms.
+
+    Deciding chain in 1 of 1 start: can:0 -> ui
+
+    Where the time went (mean, in ms)
+    service  startup  computing  queueing  storage  sleep  unexplained
+    can        100.0        0.0       0.0      0.0  100.0          0.0
+    can:0      320.0       20.0       0.0      0.0  300.0          0.0
+    ui          50.0       50.0       0.0      0.0    0.0          0.0
+
+    Where to save (in ms; a saving is what the screen gains if that service alone takes no time)
+    service  on the chain  least slack  mean slack  mean saving
+    can            0 of 1        219.9       219.9          0.0
+    can:0          1 of 1          0.0         0.0        219.9
+    ui             1 of 1          0.0         0.0         50.0
+
+    Timeline (mean, in ms; # was on a reported chain)
+    service  ready at
+    can         100.0  |-----------                             |
+    can:0       320.0  |###################################     |
+    ui          370.0  |                                  ######|
+
+    """
+}
+
+test "a wrong drop or add is refused" {
+  change = each(
+    "--drop gps",
+    "--drop gps:storage",
+    "--drop radio:maps",
+    "--add gps:maps",
+    "--add gps:radio",
+    "--add radio:gps",
+    "--drop gps:maps --add gps:maps",
+    "--add gps:storage --drop gps:storage",
+  )
+  expect is_refusal(replay(scooter, change), "isn't SERVICE:PREREQUISITE")
+}
+
+test "a change is only ambiguous if two of its readings are valid" {
+  unlinked = parallel.replace(`"b"`, `"a:a"`)
+  expect is_refusal(replay(unlinked, "--add a:a:a"), "more than one way")
+
+  // Here a:a needs a, so these two turn that around.
+  linked = parallel.replace(`"ui"`, `"a:a"`)
+  expect replay(linked, "--drop a:a:a --add a:a:a").stdout.starts_with("Prediction: 10.0 ms sooner")
+}
+
+test "changes are refused if together they leave a cycle" {
+  change = each("--add storage:gps", "--add gps:gps", "--add gps:battery --add battery:gps")
+  expect is_refusal(replay(scooter, change), "cycle")
+}
+
+test "a drop can break the cycle that an earlier add would make" {
+  expect replay(scooter, "--add storage:gps --drop gps:maps").exit_code == 0
+}

@@ -63,3 +63,10 @@ test "each figure is printed under its own heading" {
 
     """
 }
+
+test "a prediction is only later if it's printed later" {
+  expect prediction(predicted: 199, measured: 100)
+    == "Prediction: 0.0 ms sooner than the measured 0.1 ms.\n"
+  expect prediction(predicted: 200, measured: 199)
+    == "Prediction: 0.1 ms later than the measured 0.1 ms.\n"
+}
