@@ -1,10 +1,11 @@
-// Exits with 0 after a report, with 1 if a start failed, with 2 for a wrong option or file, and
-// with 101 if the report or the recording can't be written.
+// Exits with 0 after a report, with 1 if a start failed, with 2 for a wrong option or file, with 3
+// if a start missed the goal, and with 101 if the report or the recording can't be written.
 import cli
 import io
 import tasks
 import ./breakdown { Micros }
 import ./changes
+import ./goal { Verdict }
 import ./leftovers { CleanupError, Leftovers }
 import ./plan { Plan, ServiceList }
 import ./process { Launched, Launches, NotReady, Timing }
@@ -25,6 +26,7 @@ data Options {
   cut: List<Text>,      // predict with less time in a category, or with none
   drop: List<Text>,     // predict without a prerequisite
   add: List<Text>,      // predict with another prerequisite
+  goal: Period?,        // when the screen should be ready, in every start
 }
   where not replay or (starts is none and interval is none and timeout is none and save is none),
     "--replay can't be used with --starts, --interval, --timeout or --save",
@@ -40,6 +42,7 @@ Options is cli.Cli {
   cut as "--cut SERVICE:CATEGORY[=DURATION]"
   drop as "--drop SERVICE:PREREQUISITE"
   add as "--add SERVICE:PREREQUISITE"
+  goal as "--goal DURATION"
 }
 
 type StartCount = Int where it >= 1
@@ -49,6 +52,10 @@ fn Options.start_count(self) -> StartCount { @starts else 3 }
 
 fn Options.timing(self) -> Timing {
   Timing { interval: @interval else 5ms, timeout: @timeout else 60s }
+}
+
+fn Options.verdict(self, figures: Summary) -> Verdict? {
+  @goal.map(time => goal.judge(figures, time.micros()))
 }
 
 fn Options.saves_over_list(self) -> Bool {
@@ -179,12 +186,13 @@ fn run_live(source: [u8], options: Options) -> u8 {
       Log.line("whylate: the recording wasn't saved: {e}")
 
       // Unlike a print, this doesn't end the program with another code if the pipe is closed.
-      io.write_stdout(report.render(figures)) catch lost { Log.line("whylate: {lost}") }
+      text = report.render(figures, verdict: options.verdict(figures))
+      io.write_stdout(text) catch lost { Log.line("whylate: {lost}") }
       return 101
     }
   }
 
-  print_report(figures)
+  print_report(figures, options)
 }
 
 fn replay(source: [u8], options: Options) -> u8 {
@@ -199,7 +207,7 @@ fn replay(source: [u8], options: Options) -> u8 {
   }
 
   for at, each in recorded.starts { each.warnings().log_again(at + 1) }
-  print_report(figures, measured_mean)
+  print_report(figures, options, measured_mean)
 }
 
 // If there are any changes, this also returns the screen's mean time without them.
@@ -210,7 +218,15 @@ fn summarize_with_changes(recorded: Recording, options: Options) -> (Summary, Mi
 }
 
 // Returns the exit code.
-fn print_report(figures: Summary, measured_mean: Micros? = none) -> u8 {
-  Console.print(report.render(figures, measured_mean).trim_end())
-  0
+fn print_report(figures: Summary, options: Options, measured_mean: Micros? = none) -> u8 {
+  verdict = options.verdict(figures)
+  Console.print(report.render(figures, measured_mean, verdict).trim_end())
+  if verdict?.is_met() else true { return 0 }
+
+  // Lost output only changes the exit code by itself if that's 0.
+  if Stdout.flush() is :failed(cause) {
+    return io.report(101, "whylate: the report was lost: {cause}")
+  }
+
+  3
 }

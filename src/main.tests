@@ -178,6 +178,7 @@ test "a wrong option or list launches nothing" {
       "scooter.json --cut maps:sleep",
       "scooter.json --drop radio:bus",
       "scooter.json --add radio:maps",
+      "scooter.json --goal 0s",
     ] {
       expect run_command(arguments).exit_code == 2
     }
@@ -412,5 +413,15 @@ test "saving over the list is refused" {
     expect run_command("scooter.json --save {name}")
       == CommandResult { exit_code: 2, stderr: "whylate: --save would overwrite the list\n" }
     expect Exec.calls.is_empty() and read_file("scooter.json") == scooter
+  })
+}
+
+test "a live run that misses its goal still saves, and a failed write outranks the miss" {
+  (file, exit_code): (Str, Int) = each(("boot.json", 3), ("missing/boot.json", 101))
+  ending = "\nGoal of 100.0 ms: met in 0 of 3 starts\nservice    over by\nmaps          55.0\ndashboard     55.0\n"
+  with_scooter(() => {
+    run = run_command("scooter.json --goal 100ms --save {file}")
+    expect run.exit_code == exit_code and run.stdout == scooter_report + ending
+    expect (read_file(file) is not none) == (exit_code == 3)
   })
 }

@@ -345,3 +345,73 @@ test "changes are refused if together they leave a cycle" {
 test "a drop can break the cycle that an earlier add would make" {
   expect replay(scooter, "--add storage:gps --drop gps:maps").exit_code == 0
 }
+
+test "a start can meet the goal exactly, and the others' excesses are rounded up" {
+  ending = """
+
+    Goal of 11100.1 ms: met in 1 of 3 starts
+    service    over by
+    storage      930.0
+    maps         930.0
+    gps          930.0
+    dashboard    930.0
+
+    """
+  expect replay(scooter, "--goal 11100110us")
+    == CommandResult { exit_code: 3, stdout: scooter_report + ending, stderr: scooter_warnings }
+  expect replay(scooter, "--goal 11100109us").stdout
+    .contains("Goal of 11100.1 ms: met in 0 of 3 starts\nservice    over by\ncan-bus        0.1\n")
+}
+
+test "a goal that's met has no table" {
+  expect replay(parallel, "{parallel_cuts} --goal 600ms")
+    == CommandResult { stdout: "{parallel_prediction}\nGoal of 600.0 ms: met in 1 of 1 start\n" }
+}
+
+test "a prediction is judged by its changed starts" {
+  ending = """
+
+    Goal of 7000.0 ms: met in 2 of 3 starts
+    service    over by
+    can-bus     4100.2
+    battery     4100.2
+    dashboard   4100.2
+
+    """
+  expect replay(scooter, "{scooter_changes} --goal 7s")
+    == CommandResult { exit_code: 3, stdout: scooter_prediction + ending, stderr: scooter_warnings }
+}
+
+test "a service that's off the deciding chain can still be over the goal" {
+  expected = """
+    ui was ready after 1100.0 ms.
+
+    Deciding chain in 1 of 1 start: a -> ui
+
+    Where the time went (mean, in ms)
+    service  startup  computing  queueing  storage   sleep  unexplained
+    b          990.0       40.0       0.0      0.0   950.0          0.0
+    a         1000.0        0.0       0.0      0.0  1000.0          0.0
+    ui         100.0      100.0       0.0      0.0     0.0          0.0
+
+    Where to save (in ms; a saving is what the screen gains if that service alone takes no time)
+    service  on the chain  least slack  mean slack  mean saving
+    b              0 of 1         10.0        10.0          0.0
+    a              1 of 1          0.0         0.0         10.0
+    ui             1 of 1          0.0         0.0        100.0
+
+    Timeline (mean, in ms; # was on a reported chain)
+    service  ready at
+    b           990.0  |------------------------------------    |
+    a          1000.0  |#####################################   |
+    ui         1100.0  |                                    ####|
+
+    Goal of 600.0 ms: met in 0 of 1 start
+    service  over by
+    b          490.0
+    a          500.0
+    ui         500.0
+
+    """
+  expect replay(parallel, "--goal 600ms") == CommandResult { exit_code: 3, stdout: expected }
+}

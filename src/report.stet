@@ -1,14 +1,15 @@
 // Lays a summary out for a person to read.
 import unicode
 import ./breakdown { Breakdown, Micros, added_up, is_rounded }
+import ./goal { Verdict }
 import ./summary { ServiceSummary, Summary }
 
-// Times are shown in tenths of a millisecond, and are rounded down.
+// Times are shown in tenths of a millisecond, and are rounded down, except for a goal's excesses.
 const micros_per_tenth = 100
 const bar_columns = 40
 
 // If the summary is a prediction, `measured_mean` is the screen's mean time before the changes.
-pub fn render(summary: Summary, measured_mean: Micros? = none) -> Text {
+pub fn render(summary: Summary, measured_mean: Micros? = none, verdict: Verdict? = none) -> Text {
   verb = if measured_mean is none { "was" } else { "would be" }
   var sections: List<Text> = [
     headline(summary, verb),
@@ -21,6 +22,7 @@ pub fn render(summary: Summary, measured_mean: Micros? = none) -> Text {
     sections.insert(0, prediction(summary.screen_ready_at.mean, measured))
   }
 
+  if verdict is some(judged) { sections.push(goal_section(judged)) }
   sections.join("\n")
 }
 
@@ -98,6 +100,19 @@ fn bar(service: ServiceSummary, end: Micros) -> Text {
   last = service.ready_at.mean * bar_columns / (end + 1)
   mark = if service.starts_on_chain > 0 { "#" } else { "-" }
   "|{mark.repeat(last - first + 1).pad_start(last + 1).pad_end(bar_columns)}|"
+}
+
+fn goal_section(verdict: Verdict) -> Text {
+  share = "{verdict.starts_met} of {verdict.starts.with_noun("start", "starts")}"
+  opening = "Goal of {format_ms(verdict.goal)} ms: met in {share}\n"
+  if verdict.is_met() { return opening }
+
+  var rows: List<List<Text>> = [["service", "over by"]]
+  for overrun in verdict.overruns {
+    rows.push([overrun.service, format_tenths(overrun.excess.ceil_div(micros_per_tenth))])
+  }
+
+  opening + unicode.format_table(rows, [:left, :right])
 }
 
 fn service_table(

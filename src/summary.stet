@@ -10,6 +10,7 @@ pub data Summary {
   screen: Text,
   starts: Size,
   screen_ready_at: Spread,
+  screen_times: List<Micros>,      // When it was ready in each start.
   chains: List<Chain>,             // The commonest is first.
   services: List<ServiceSummary>,  // They're in the order that they become ready.
 }
@@ -23,6 +24,7 @@ pub data ServiceSummary {
   starts_on_chain: Size,
   slack: Spread?,  // This is none if the screen doesn't need the service.
   direct_saving: Spread,
+  longest_path: Micros?,  // Through it to the screen, in any start.
 }
 
 pub data Spread { least: Micros, mean: Micros, most: Micros }
@@ -74,6 +76,11 @@ fn analyze(plan: Plan, startups: [Breakdown]) -> Analysis {
   }
 }
 
+// A service's slack is what its longest path falls short of the screen's time.
+fn Analysis.longest_path_through(self, service: Size) -> Micros? {
+  @timeline.screen_ready_at() - try @slacks[service]
+}
+
 fn analyze_each(plan: Plan, starts: [List<Breakdown>]) -> List<Analysis> {
   claim result.size == starts.size
   claim every at, start in result {
@@ -107,12 +114,14 @@ pub fn summarize(plan: Plan, starts: [List<Breakdown>]) -> Summary {
   analyses = analyze_each(plan, starts)
   chains = count_chains(plan, analyses)
   services = summarize_services(plan, analyses)
+  screen_times = analyses.map(start => start.timeline.screen_ready_at())
   proof chains_follow_the_list(chains, plan, analyses)
   proof rows_off_the_chains_save_nothing(services, chains, plan, analyses)
   Summary {
     screen: plan.services[plan.prerequisites.screen].name,
     starts: starts.size,
-    screen_ready_at: Spread.of(analyses.map(start => start.timeline.screen_ready_at())),
+    screen_ready_at: Spread.of(screen_times),
+    screen_times,
     chains,
     services,
   }
@@ -168,6 +177,7 @@ fn summarize_service(name: Str, service: Size, analyses: [Analysis]) -> ServiceS
     starts_on_chain: analyses.count(start => start.chain.has(service)),
     slack: if slacks.is_empty() { none } else { Spread.of(slacks) },
     direct_saving: Spread.of(analyses.map(start => start.savings[service])),
+    longest_path: analyses.filter_map(start => start.longest_path_through(service)).max(),
   }
 }
 

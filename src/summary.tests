@@ -26,6 +26,7 @@ test "each start has its own chain, whatever the means suggest" {
     starts_on_chain: 1,
     slack: Spread { least: 0, mean: 7, most: 13 },
     direct_saving: Spread { least: 0, mean: 26, most: 80 },
+    longest_path: 105,
   }
 }
 
