@@ -68,16 +68,22 @@ pub fn Breakdown.divided_by(self, divisor: Int) -> Breakdown {
     and is_rounded(result.sleep, @sleep, divisor)
     and is_rounded(result.unexplained, @unexplained, divisor)
 
-  computing_ends = @computing / divisor
-  queueing_ends = (@computing + @queueing) / divisor
-  storage_ends = (@computing + @queueing + @storage) / divisor
-  sleep_ends = (@computing + @queueing + @storage + @sleep) / divisor
+  divide([@computing, @queueing, @storage, @sleep, @unexplained], divisor)
+}
+
+fn divide(times: [i128; 5], divisor: Int) -> Breakdown {
+  [computing, queueing, storage, sleep, unexplained] = times
+  computing_ends = Int(computing / divisor)
+  queueing_ends = Int((computing + queueing) / divisor)
+  storage_ends = Int((computing + queueing + storage) / divisor)
+  sleep_ends = Int((computing + queueing + storage + sleep) / divisor)
+  total = Int((computing + queueing + storage + sleep + unexplained) / divisor)
   Breakdown {
     computing: computing_ends,
     queueing: queueing_ends - computing_ends,
     storage: storage_ends - queueing_ends,
     sleep: sleep_ends - storage_ends,
-    unexplained: @total() / divisor - sleep_ends,
+    unexplained: total - sleep_ends,
   }
 }
 
@@ -96,16 +102,19 @@ pub fn mean(breakdowns: [Breakdown]) -> Breakdown {
   require breakdowns.size > 0
   claim result.is_mean_of(breakdowns)
 
-  var sum = Breakdown {}
+  // A long recording's sums may not fit in an Int.
+  var computing = i128(0), queueing = i128(0), storage = i128(0)
+  var sleep = i128(0), unexplained = i128(0)
   for at, each in breakdowns {
-    invariant added_up(sum) == breakdowns[..at].sum(earlier => added_up(earlier))
+    invariant computing + queueing + storage + sleep + unexplained
+      == breakdowns[..at].sum(earlier => added_up(earlier))
 
-    sum.computing += each.computing
-    sum.queueing += each.queueing
-    sum.storage += each.storage
-    sum.sleep += each.sleep
-    sum.unexplained += each.unexplained
+    computing += each.computing
+    queueing += each.queueing
+    storage += each.storage
+    sleep += each.sleep
+    unexplained += each.unexplained
   }
 
-  sum.divided_by(breakdowns.size)
+  divide([computing, queueing, storage, sleep, unexplained], breakdowns.size)
 }

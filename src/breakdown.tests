@@ -25,3 +25,8 @@ test "a mean keeps each category apart" {
   expect mean([first, Breakdown { computing: 2 }])
     == Breakdown { computing: 6, queueing: 10, storage: 15, sleep: 20, unexplained: 25 }
 }
+
+test "a mean is right even if the sum doesn't fit in an Int" {
+  huge = Breakdown { computing: 1 << 61, sleep: 1 << 62 }
+  expect mean([huge, huge, huge]) == huge
+}

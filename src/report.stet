@@ -96,11 +96,13 @@ fn bars(summary: Summary) -> Text {
 
 // The bar covers each column that the startup touches, on a scale from 0 to `end`.
 fn bar(service: ServiceSummary, end: Micros) -> Text {
-  first = (service.ready_at.mean - service.mean_startup.total()) * bar_columns / (end + 1)
-  last = service.ready_at.mean * bar_columns / (end + 1)
+  first = bar_column(service.ready_at.mean - service.mean_startup.total(), end)
+  last = bar_column(service.ready_at.mean, end)
   mark = if service.starts_on_chain > 0 { "#" } else { "-" }
   "|{mark.repeat(last - first + 1).pad_start(last + 1).pad_end(bar_columns)}|"
 }
+
+fn bar_column(time: Micros, end: Micros) -> Int { Int(i128(time) * bar_columns / (end + 1)) }
 
 fn goal_section(verdict: Verdict) -> Text {
   share = "{verdict.starts_met} of {verdict.starts.with_noun("start", "starts")}"

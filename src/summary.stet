@@ -43,7 +43,7 @@ fn Spread.of(times: [Micros]) -> Spread {
 
   Spread {
     least: times.min() else panic("there's a time"),
-    mean: times.sum() / times.size,
+    mean: Int(times.sum(time => i128(time)) / times.size),
     most: times.max() else panic("there's a time"),
   }
 }
