@@ -72,6 +72,14 @@ pub fn Breakdown.divided_by(self, divisor: Int) -> Breakdown {
 }
 
 fn divide(times: [i128; 5], divisor: Int) -> Breakdown {
+  require divisor > 0, every time in times { time >= 0 }
+  claim added_up(result) == (times[0] + times[1] + times[2] + times[3] + times[4]) / divisor
+  claim is_rounded(result.computing, times[0], divisor)
+    and is_rounded(result.queueing, times[1], divisor)
+    and is_rounded(result.storage, times[2], divisor)
+    and is_rounded(result.sleep, times[3], divisor)
+    and is_rounded(result.unexplained, times[4], divisor)
+
   [computing, queueing, storage, sleep, unexplained] = times
   computing_ends = Int(computing / divisor)
   queueing_ends = Int((computing + queueing) / divisor)
@@ -108,6 +116,11 @@ pub fn mean(breakdowns: [Breakdown]) -> Breakdown {
   for at, each in breakdowns {
     invariant computing + queueing + storage + sleep + unexplained
       == breakdowns[..at].sum(earlier => added_up(earlier))
+    invariant computing == breakdowns[..at].sum(time => time.computing)
+    invariant queueing == breakdowns[..at].sum(time => time.queueing)
+    invariant storage == breakdowns[..at].sum(time => time.storage)
+    invariant sleep == breakdowns[..at].sum(time => time.sleep)
+    invariant unexplained == breakdowns[..at].sum(time => time.unexplained)
 
     computing += each.computing
     queueing += each.queueing
