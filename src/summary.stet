@@ -2,7 +2,7 @@
 // averaged, since a timeline of mean startups could have a chain that no real start had.
 import ./breakdown { Breakdown, Micros, added_up }
 import ./plan { Plan, Service, are_names_of }
-import ./timeline { Timeline }
+import ./timeline { Prerequisites, Timeline }
 
 part summary_lemmas
 
@@ -60,6 +60,7 @@ type Analysis {
   claim @slacks.size == @startups.size and @savings.size == @startups.size
   claim @timeline.is_deciding_chain(@chain)
   claim every service, slack in @slacks { @timeline.is_slack(service, slack) }
+  claim every service, slack in @slacks { @timeline.paths_have_slack(service, slack) }
   claim every service, saving in @savings { @timeline.is_direct_saving(service, saving) }
   claim every service, saving in @savings { @chain.has(service) or saving == 0 }
 
@@ -78,6 +79,8 @@ fn analyze(plan: Plan, startups: [Breakdown]) -> Analysis {
 
 // A service's slack is what its longest path falls short of the screen's time.
 fn Analysis.longest_path_through(self, service: Size) -> Micros? {
+  claim is_path_limit(result, service, @timeline.graph, @startups)
+
   @timeline.screen_ready_at() - try @slacks[service]
 }
 
@@ -98,8 +101,11 @@ pub fn summarize(plan: Plan, starts: [List<Breakdown>]) -> Summary {
   claim result.screen_ready_at.is_of(
     analyze_each(plan, starts).map(start => start.timeline.screen_ready_at())
   )
+  claim result.screen_times
+    == analyze_each(plan, starts).map(start => start.timeline.screen_ready_at())
   claim are_rows_of(result.services, plan, analyze_each(plan, starts))
   claim are_chains_of(result.chains, plan, analyze_each(plan, starts))
+  claim result.limits_paths_of(plan, starts)
 
   // Each chain can be followed in the user's list, from a service that needs nothing to the screen.
   claim if plan.numbers_match_names() {
@@ -159,7 +165,38 @@ spec fn ServiceSummary.has_figures_of(self, service: Size, analyses: [Analysis])
     and @mean_startup.is_mean_of(analyses.map(start => start.startups[service]))
     and @starts_on_chain == analyses.count(start => start.chain.has(service))
     and @direct_saving.is_of(analyses.map(start => start.savings[service]))
+    and (every start in analyses {
+      is_path_limit(@longest_path, service, start.timeline.graph, start.startups)
+    })
     and if @slack is some(spread) { spread.is_of(slacks) } else { slacks.size == 0 }
+}
+
+pub spec fn Summary.limits_paths_of(self, plan: Plan, starts: [List<Breakdown>]) -> Bool {
+  every number, service in plan.services {
+    any row in @services {
+      row.name == service.name and every startups in starts {
+        is_path_limit(row.longest_path, number, plan.prerequisites, startups)
+      }
+    }
+  }
+}
+
+pub spec fn path_length(path: [Size], startups: [Breakdown]) -> Int {
+  path.sum(service => if service < startups.size { added_up(startups[service]) } else { 0 })
+}
+
+// Whether no path through the service is longer than `limit`. If that's none, there's no such path.
+spec fn is_path_limit(
+  limit: Micros?,
+  service: Size,
+  graph: Prerequisites,
+  startups: [Breakdown],
+) -> Bool {
+  every path: List<Size> {
+    if graph.is_path(path) and path.has(service) {
+      limit is some(longest) and path_length(path, startups) <= longest
+    }
+  }
 }
 
 fn summarize_service(name: Str, service: Size, analyses: [Analysis]) -> ServiceSummary {

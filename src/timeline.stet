@@ -170,10 +170,36 @@ spec fn excess(delay: Int, slack: Micros?) -> Int {
   if slack is some(spare) { max(delay - spare, 0) } else { 0 }
 }
 
+// A path follows prerequisites from a service that has none to the screen.
+pub spec fn Prerequisites.is_path(self, path: [Size]) -> Bool {
+  path.size > 0
+    and (every service in path { service < @needs.size })
+    and @needs[path[0]].size == 0
+    and path[path.size - 1] == @screen
+    and every at in 1..path.size { @needs[path[at]].has(path[at - 1]) }
+}
+
+pub spec fn Timeline.length_of(self, path: [Size]) -> Int {
+  path.sum(service => @startups.get(service) else 0)
+}
+
+// Whether every path through the service falls short of the screen's time by at least `slack`.
+pub spec fn Timeline.paths_have_slack(self, service: Size, slack: Micros?) -> Bool {
+  every path: List<Size> {
+    if @graph.is_path(path) and path.has(service) {
+      slack is some(spare) and @length_of(path) + spare <= @screen_ready_at()
+    }
+  }
+}
+
 pub fn Timeline.slacks(self) -> List<Micros?> {
   claim @are_safe_slacks(result)
   claim every service, slack in result { @is_slack(service, slack) } by {
     slack_is_exact(self, service, result)
+  }
+
+  claim every service, slack in result { @paths_have_slack(service, slack) } by {
+    every_path_has_slack(self, service, result)
   }
 
   var slacks: List<Micros?> = List.filled(@ready_at.size, none)

@@ -89,3 +89,38 @@ proof fn only_the_excess_overruns_slack(
     only_the_excess_overruns_slack(before, after, late, slacks, count - 1)
   }
 }
+
+proof fn every_path_has_slack(start: Timeline, service: Size, slacks: [Micros?]) {
+  require start.are_safe_slacks(slacks), service < slacks.size
+  claim start.paths_have_slack(service, slacks[service])
+
+  prove every path: List<Size> {
+    every at in 0..path.size {
+      if start.graph.is_path(path) and path[at] == service {
+        slacks[service] is some(slack) and start.length_of(path) + slack <= start.screen_ready_at()
+      }
+    }
+  } by {
+    path_fits_up_to(start, path, at)
+    path_fits_after(start, path, at, slacks)
+  }
+}
+
+proof fn path_fits_up_to(start: Timeline, path: [Size], at: Int) {
+  require start.graph.is_path(path), 0 <= at < path.size
+  claim start.length_of(path[..at + 1]) <= start.ready_at[path[at]]
+
+  if at > 0 { path_fits_up_to(start, path, at - 1) }
+}
+
+proof fn path_fits_after(start: Timeline, path: [Size], at: Int, slacks: [Micros?]) {
+  require start.are_safe_slacks(slacks), start.graph.is_path(path), 0 <= at < path.size
+
+  spec rest = start.length_of(path) - start.length_of(path[..at + 1])
+  claim slacks[path[at]] is some(slack)
+    and start.ready_at[path[at]] + slack + rest <= start.screen_ready_at()
+
+  decreases path.size - at
+
+  if at + 1 < path.size { path_fits_after(start, path, at + 1, slacks) }
+}
