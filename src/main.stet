@@ -150,6 +150,11 @@ fn run_live(source: [u8], options: Options) -> u8 {
       }
   }
 
+  // A run with no report touches no file, and nor does one that would overwrite its list.
+  claim before io.save(_, _, _) {
+    summary.summarize returned _ and Options.saves_over_list returned false
+  }
+
   listed = plan.parse(source) catch e { return io.report(2, "whylate: {options.services}: {e}") }
   services = plan.number_services(listed) catch e {
     return io.report(2, "whylate: {options.services}: {e}")

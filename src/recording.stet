@@ -42,10 +42,26 @@ pub TooLong is Shown {
 
 // `numbered` is the list's plan, in whose order the services were measured.
 pub fn Recording.of(list: ServiceList, numbered: Plan, measurements: [Measurement]) -> Recording {
+  claim if succeeds and numbered.services.all_distinct(service => service.name) {
+    result.list == list
+      and result.starts.size == measurements.size
+      and every at, start in result.starts { start.records(measurements[at], numbered) }
+  }
+
   Recording { list, starts: measurements.map(measured => Start.of(numbered, measured)) }
 }
 
+spec fn Start.records(self, measured: Measurement, numbered: Plan) -> Bool {
+  @warnings() == measured.warnings and every number, service in numbered.services {
+    number < measured.startups.size and @times.get(service.name) == measured.startups[number]
+  }
+}
+
 fn Start.of(numbered: Plan, measured: Measurement) -> Start {
+  claim if succeeds and numbered.services.all_distinct(service => service.name) {
+    result.records(measured, numbered)
+  }
+
   var times = Map<Text, Times>()
   for number, service in numbered.services {
     times[service.name] = Times.of(measured.startups[number])
@@ -55,7 +71,11 @@ fn Start.of(numbered: Plan, measured: Measurement) -> Start {
   Start { times, held_up: measured.warnings.held_up, failed: measured.warnings.failed }
 }
 
-pub fn Recording.encode(self) -> Text { json.pretty(json.encode(self)) + "\n" }
+pub fn Recording.encode(self) -> Text {
+  claim json.means(result, self)
+
+  json.pretty(json.encode(self)) + "\n"
+}
 
 pub fn parse(source: [u8]) -> Recording {
   recorded = json.decode_strict<Recording>(source)
