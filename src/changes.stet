@@ -1,8 +1,11 @@
 // Changes to try on a recording. They make another recording, which is reported as any other is.
 import time
-import ./breakdown { Category, Micros }
-import ./plan { Name, Service, ServiceList }
+import ./breakdown { Category, Micros, added_up }
+import ./plan { Name, Plan, Service, ServiceList }
 import ./recording { Recording, Start }
+import ./timeline { Timeline }
+
+part changes_lemmas
 
 data Cut { service: Text, category: Category, amount: Micros? }
 data Link { service: Text, prerequisite: Name }
@@ -75,6 +78,10 @@ pub fn Changes.is_empty(self) -> Bool {
 
 // The result's list may have a cycle, which is refused when it's summarized.
 pub fn Changes.applied_to(self, recorded: Recording) -> Recording {
+  claim if @adds.is_empty() { needs_no_more(result.list, recorded.list) }
+  claim result.starts.size == recorded.starts.size
+  claim every at, start in result.starts { takes_no_longer(start, recorded.starts[at]) }
+
   services =
     recorded.list.services.map(service => Service { ..service, after: @prerequisites_of(service) })
   Recording {
@@ -94,6 +101,8 @@ fn Changes.prerequisites_of(self, service: Service) -> List<Name> {
 }
 
 fn with_cuts(start: Start, cuts: [Cut]) -> Start {
+  claim takes_no_longer(result, start)
+
   var changed = start
   for cut in cuts {
     startup = changed.times.get(cut.service) else panic("each service has times")

@@ -53,12 +53,15 @@ pub spec fn are_names_of(names: [Text], numbers: [Size], services: [Service]) ->
 
 pub fn parse(source: [u8]) -> ServiceList { json.decode_strict<ServiceList>(source) }
 
+pub spec fn Plan.is_numbering_of(self, listed: ServiceList) -> Bool {
+  @numbers_match_names()
+    and @services[@prerequisites.screen].name == listed.screen
+    and listed.services.all_distinct(service => service.name)
+    and every service in @services { listed.services.has(service) }
+}
+
 pub fn number_services(listed: ServiceList) -> Plan {
-  claim if succeeds {
-    result.numbers_match_names()
-      and result.services[result.prerequisites.screen].name == listed.screen
-      and every service in result.services { listed.services.has(service) }
-  }
+  claim if succeeds { result.is_numbering_of(listed) }
 
   services = in_starting_order(listed.services)
   var numbers = Map<Text, Size>(), needs = List<List<Size>>()
@@ -80,12 +83,15 @@ pub fn number_services(listed: ServiceList) -> Plan {
 }
 
 fn in_starting_order(services: [Service]) -> List<Service> {
+  claim if succeeds { services.all_distinct(service => service.name) }
   claim if succeeds {
     every service in result { services.has(service) }
   }
 
   var by_name = Map<Text, Service>()
   for service in services {
+    invariant every _, earlier in by_name { services.has(earlier) }
+
     if by_name.has(service.name) { fail Problem.repeated_name(service.name) }
     by_name[service.name] = service
   }

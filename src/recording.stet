@@ -104,6 +104,9 @@ pub fn Recording.summarize(self) -> Summary {
 }
 
 fn Start.startups(self, numbered: Plan) -> List<Breakdown> {
+  claim result.size == numbered.services.size
+  claim every number, service in numbered.services { @times.get(service.name) == result[number] }
+
   numbered.services.map(
     service => copy (@times.get(service.name) else panic("each service has times"))
   )
