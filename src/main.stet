@@ -7,7 +7,7 @@ import ./breakdown { Micros }
 import ./changes
 import ./goal { Verdict }
 import ./leftovers { CleanupError, Leftovers }
-import ./plan { Plan, ServiceList }
+import ./plan { Plan }
 import ./process { Launched, Launches, NotReady, Timing }
 import ./recording { Recording }
 import ./report
@@ -124,7 +124,11 @@ fn explain(failure: NotReady) {
 
 fn main() -> u8 {
   claim never uses start.measure except [measure_and_clean_up]
-  claim never uses print_report except [run_live, replay]
+  claim never uses summary.summarize except [run_live, replay]
+  claim before Console.print(_) { summary.summarize returned _ }
+  claim before report.render(shown) {
+    any summary.summarize(_, _) returned figures { figures == shown }
+  }
 
   options = cli.read<Options>("whylate") catch e { return cli.report(e) }
   source = io.read(options.services.path()) catch e { return io.report(2, "whylate: {e}") }
@@ -133,11 +137,6 @@ fn main() -> u8 {
 
 fn run_live(source: [u8], options: Options) -> u8 {
   // There's a report only if every start and its cleanup succeeded, and it's about those starts.
-  claim before Console.print(_) { summary.summarize returned _ }
-  claim before report.render(shown) {
-    any summary.summarize(_, _) returned figures { figures == shown }
-  }
-
   claim before summary.summarize(summarized, times) {
     measure_and_clean_up never failed
       and (any plan.parse(_) returned parsed {
@@ -150,7 +149,14 @@ fn run_live(source: [u8], options: Options) -> u8 {
       }
   }
 
-  // A run with no report touches no file, and nor does one that would overwrite its list.
+  // The recording is of the same starts as the report.
+  claim before Recording.of(list, numbered, measurements) {
+    numbered.is_numbering_of(list) and any summary.summarize(summarized, times) returned _ {
+      summarized == numbered and times == measurements.map(each => each.startups)
+    }
+  }
+
+  // A run with no report saves nothing, and nor does one that would overwrite its list.
   claim before io.save(_, _, _) {
     summary.summarize returned _ and Options.saves_over_list returned false
   }
