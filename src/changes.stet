@@ -1,5 +1,5 @@
 // Changes to try on a recording. They make another recording, which is reported as any other is.
-import time
+import cli
 import ./breakdown { Category, Micros, added_up }
 import ./plan { Name, Plan, Service, ServiceList }
 import ./recording { Recording, Start }
@@ -68,8 +68,16 @@ fn parse_cut(service: Str, rest: Str) -> Cut? {
   (name, duration) = rest.cut('=')
   category = try Category.from_name(name)
   written = duration else return Cut { service, category, amount: none }
-  amount = try time.parse_duration(written)
-  Cut { service, category, amount: try Micros.of(amount.micros()) }
+  Cut { service, category, amount: try parse_amount(written) }
+}
+
+data AmountOption is cli.Cli { amount: Duration }
+
+// Reads a duration as the other options do. `time.parse_duration` would silently round 1.5us.
+fn parse_amount(written: Str) -> Micros? {
+  argument = "--amount={written}"
+  option = cli.parse<AmountOption>("whylate", [argument]) catch _ { return none }
+  Micros.of(option.amount.micros())
 }
 
 pub fn Changes.is_empty(self) -> Bool {

@@ -221,6 +221,7 @@ test "a wrong cut is refused" {
     "gps:sleep=",
     "gps:sleep=5",
     "gps:sleep=-1s",
+    "gps:sleep=1.5us",
   )
   expect is_refusal(replay(scooter, "--cut {cut}"), "isn't SERVICE:CATEGORY")
 }
