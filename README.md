@@ -46,7 +46,8 @@ The demo needs Python 3, and its three starts take twelve seconds each.
 
 Here, three seconds can come from gps's sleep, and two from the time that maps queues for the
 processor. Speeding up battery would gain nothing. Each saving is for that service alone, so savings
-can't be added together: after 7.2 seconds, the chain through battery takes over.
+can't be added together: after 7.2 seconds, the chain through battery takes over. To try several
+together, see "Trying changes against a goal".
 
 ## Listing your services
 
@@ -82,8 +83,57 @@ However a start ends, every process in a service's process group gets SIGTERM, a
 before SIGKILL. Then so does any daemon that has left its group, including one from `reset`.
 
 The options are `--starts` (3), `--interval` between samples (5ms) and `--timeout` for each service
-(60s). The exit code is 1 if a start fails, 2 for a wrong option or list, and 101 if the report
-can't be written.
+(60s). The exit code is 1 if a start fails, 2 for a wrong option, list or recording, 3 for a missed
+goal, and 101 if the report or the recording can't be written.
+
+## Trying changes against a goal
+
+    tmp/whylate demo/scooter.json --save boot.json
+    tmp/whylate --replay boot.json --cut gps:sleep=3s --cut maps:queueing=2s --goal 7s
+
+The second command launches nothing, not even `reset`. It prints the whole report as it would be
+with those changes, and the saved run's warnings.
+
+    Prediction: 4999.9 ms sooner than the measured 12246.9 ms.
+
+    dashboard would be ready after 7247.0 ms (the mean of 3 starts, from 7233.5 to 7255.4).
+    ...
+
+    Goal of 7000.0 ms: met in 0 of 3 starts
+    service    over by
+    storage      255.5
+    maps         255.5
+    gps          255.5
+    dashboard    255.5
+
+Without changes, `--replay` prints the saved run's report. It refuses `--starts`, `--interval`,
+`--timeout` and `--save`. Give as many changes as you like. They apply together to every start.
+
+| Change | What it does |
+|-|-|
+| `--cut SERVICE:CATEGORY=DURATION` | takes up to that much from a category, or all of it without `=DURATION`. Cuts add up |
+| `--drop SERVICE:PREREQUISITE` | removes a prerequisite that the recorded `after` has. Nothing is inherited in its place |
+| `--add SERVICE:PREREQUISITE` | appends one that the recorded `after` lacks |
+
+Names may contain colons, so a change is refused unless exactly one reading of it is valid. Changes
+that together leave a cycle are refused too.
+
+**A prediction keeps all other times as they were measured.** It doesn't know that services that now
+overlap would compete for the processor or the disk, or that less computing in one would shorten
+another's queueing. So measure again once you've made the change.
+
+`--goal` works with a live run too. A start meets it if its screen is ready no later. A path follows
+prerequisites from a service that has none to the screen, and "over by" is the most that the startups
+on any path through that service exceed the goal in any start, rounded up.
+
+A recording is JSON that you can edit. Its times are whole microseconds from 0 to 10^12, and an
+omitted category is 0. `held_up` and `failed` are optional, and keep a start's warnings.
+
+    {"list": {"screen": "ui", "services": [...]},
+     "starts": [{"times": {"ui": {"computing": 1500, "sleep": 90000}}, "held_up": true, "failed": ["ui"]}]}
+
+A run with no report leaves the file as it was. So does a failed write, which still prints the
+report. Saving over the list itself is refused.
 
 ## What the categories mean
 
@@ -119,13 +169,20 @@ Of the figures that the report is printed from, whatever times were measured:
 - In a start, one service running late by no more than its slack doesn't delay the screen, and any
   more delays it by the excess. No delay of one that's "not needed" reaches the screen.
 - Each service that was started has a row, with the least and the mean of its own figures.
+- A goal counts as met just if every start's screen is ready by then. If a path misses it in any
+  start, each service on that path is listed as over by at least that much.
+- Cuts and drops never make any start's screen later.
 
-Of the run:
+Of a live run:
 - A service is launched only after each of its prerequisites is marked ready, and is timed from the
   last of those marks. It's marked only after its announcement was heard, or for `"exit"`, after it
   exited with 0, and with a time that was read after that.
 - Every start is followed by the cleanup. There's a report only if all the starts and their cleanups
   succeeded, and it's made from those starts. Each counts once, with each service's own times.
+- A recording is only saved once there's a report to print. Provided that no service was in the run
+  twice, it holds the list and each of those starts' times.
+
+A replay runs no program.
 
 These are only tested, with fakes in src/ and real processes in test/:
 - Reading the JSON, refusing a cycle, and keeping each service once when the list is put in order.
@@ -134,6 +191,10 @@ These are only tested, with fakes in src/ and real processes in test/:
 - Noticing that the profiler was held up, and warning of it.
 - Reaping orphans during a start, and reading from a service while it stops.
 - Reading the clock and /proc, and dividing blocked time into storage, sleep and unexplained.
+- Keeping a start's warnings, writing and reading a recording, and so that a replay prints the same
+  report and warnings. Recognizing the list under another name.
+- Reading the changes, and that they give the recording that editing it by hand would.
+- That the goal's table has no extra rows, and no figure in it is too high.
 - The order of the chains and the rows, and turning the figures into text.
 - That the cleanup gives each process SIGTERM and time to stop, unless they keep starting others.
 - That it really stops every process, after a signal or a panic too. It doesn't run after
