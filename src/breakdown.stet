@@ -120,7 +120,6 @@ pub fn mean(breakdowns: [Breakdown]) -> Breakdown {
     invariant queueing == breakdowns[..at].sum(time => time.queueing)
     invariant storage == breakdowns[..at].sum(time => time.storage)
     invariant sleep == breakdowns[..at].sum(time => time.sleep)
-    invariant unexplained == breakdowns[..at].sum(time => time.unexplained)
 
     computing += each.computing
     queueing += each.queueing

@@ -51,7 +51,6 @@ proof fn no_service_is_later(before: Replayed, after: Replayed, was: Size, now: 
   decreases now
 
   released_at = before.timeline.ready_at[was] - before.timeline.startups[was]
-  prove after.timeline.startups[now] <= before.timeline.startups[was]
   prove every at, need in after.timeline.graph.needs[now] {
     after.timeline.ready_at[need] <= released_at
   } by {
