@@ -194,7 +194,8 @@ These are only tested, with fakes in src/ and real processes in test/:
 - Keeping a start's warnings, writing and reading a recording, and so that a replay prints the same
   report and warnings. Recognizing the list under another name.
 - Reading the changes, and that they give the recording that editing it by hand would.
-- That the goal's table has no extra rows, and no figure in it is too high.
+- Handing the changed starts and the goal on to the report, its label, and the exit code.
+- How many starts met the goal, and that its table has no extra rows and no figure that's too high.
 - The order of the chains and the rows, and turning the figures into text.
 - That the cleanup gives each process SIGTERM and time to stop, unless they keep starting others.
 - That it really stops every process, after a signal or a panic too. It doesn't run after
