@@ -1,5 +1,4 @@
 // Generated recordings of five services. Times are short, so that ties are common.
-import arrays
 import random
 import ./breakdown { Breakdown }
 import ./plan { Name, Service, ServiceList }
@@ -39,9 +38,13 @@ pub fn DrawnRecording.recording(self) -> Recording {
 fn start_of(ticks: [[Ticks; 5]]) -> Start {
   var start = Start { times: Map() }
   for service, categories in ticks {
-    [computing, queueing, storage, sleep, unexplained] =
-      arrays.map(categories, count => count * tick)
-    start.times[name_of(service)] = Breakdown { computing, queueing, storage, sleep, unexplained }
+    start.times[name_of(service)] = Breakdown {
+      computing: categories[0] * tick,
+      queueing: categories[1] * tick,
+      storage: categories[2] * tick,
+      sleep: categories[3] * tick,
+      unexplained: categories[4] * tick,
+    }
   }
 
   start
