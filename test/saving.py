@@ -18,8 +18,9 @@ def write_list(*services):
 
 
 ODD_NAME = 'the "café" bus'
+PAUSE = "sleep 0.2; kill -STOP $PPID; sleep 0.7; kill -CONT $PPID"
 write_list(
-    service("ui", ["sh", "-c", "kill -STOP $PPID; sleep 0.7; kill -CONT $PPID"], after=[ODD_NAME]),
+    service("ui", ["sh", "-c", PAUSE], after=[ODD_NAME]),
     service(ODD_NAME, ["sh", "-c", "echo up; exit 1"], ready={"prints": "up"}),
 )
 code, report, warnings = whylate("list.json", "-n", "2", "--goal", "1ms", "--save", "boot.json")
