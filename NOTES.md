@@ -1,12 +1,15 @@
 # Notes
 
 ## Open questions about the spec
-- **Is a run whose report is lost, as on a full disk or a closed pipe, "a run with no report"?** It's
-  taken not to be, since its measurements are good. `--save` writes FILE before the report is printed.
+- **What should `--median` show when a service's category medians don't add up to its median
+  startup?** The ticket asks for both, but rule 1 says that a row adds up. Three starts of 100 ms, all
+  computing in one, all storage in another and all sleep in the third, have a median of 0 in every
+  category. Rule 1 is kept: the startup is its median, and the categories leave theirs by just the
+  difference, as "Other rules" says. Live runs will mostly need a little of that.
 
 ## Rules that must always hold
 1. A service's computing, queueing, storage, sleep and unexplained time add up exactly to its
-   startup time, and none is negative. That holds for means and rounded figures too.
+   startup time, and none is negative. That holds for means, medians and rounded figures too.
 2. The reported chain follows real prerequisites, from a service that has none through to the
    screen's ready signal, and each link is a prerequisite that was ready last.
 3. Speeding up a service outside every deciding chain is never credited with a direct saving.
@@ -22,11 +25,15 @@
    four seconds after the services' groups were stopped is killed with no SIGTERM.
 9. A start in which the profiler was held up for over half a second is never reported without the
    warning.
-10. A replay prints exactly the report that the saved run did, and the same warnings.
+10. A replay prints exactly the report that the saved run did, and the same warnings. A recording
+    doesn't keep `--median`, so that takes giving it to both or to neither.
 11. Apart from its label, a prediction is exactly the report of a recording edited by hand to have
     those changes. Cuts and drops never make the screen later.
 12. A service is missing from the goal's table only if every path through it meets the goal in every
     start.
+13. With `--median`, the screen's time and each service's startup are times that some start really
+    had. With two or more starts, neither changes if its slowest value gets slower still.
+14. `--median` never changes a chain, a goal's verdict, a warning, the exit code or what's saved.
 
 ## Other rules
 - A service announces readiness in one of three ways: systemd's `READY=1` message, a text that it
@@ -41,8 +48,13 @@
   slack is shown as "not needed".
 - When prerequisites tie, the chain takes the one that's listed first in `after`. The other has no
   slack, and neither saves anything alone.
-- Chains, slack and savings are worked out for each start, and then averaged. Times are rounded down
-  to 0.1 ms, and a category may be rounded up instead so that its row adds up.
+- Chains, slack and savings are worked out for each start, and then averaged, by the mean or with
+  `--median` by the median. Of two middle values, that's the lower. Times are rounded down to 0.1 ms,
+  and a category may be rounded up instead so that its row adds up.
+- If a service's category medians don't add up to its median startup, they move toward their times
+  in the first start that had that startup, and never past them, until they do. Unexplained time
+  moves first, then sleep, storage, queueing and computing.
+- With `--median`, rows go in order of median ready time, in the goal's table too.
 - A ready signal is timed when the profiler receives it. Services that are released together are
   launched one after another, in about a millisecond each. Ready signals are received between
   launches, but sampling waits until the launches that are due are over.
@@ -71,6 +83,7 @@
   accept them on a datagram socket.
 - A recording keeps the services in the list's order, and `failed` in the order of the warnings. A
   replay gives a warning for each entry there, and then the start's hold-up. So does a prediction.
+- `--save` writes FILE before the report is printed, so a run whose report is lost is still saved.
 - Saving over the list is refused under any of its names, including a link.
 - A run that measured over 10^12 microseconds in one category can't be recorded. That's a failed write.
 - A cut may be of 0s, but not negative. A change that alters nothing still gets the prediction's label.
