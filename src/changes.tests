@@ -81,5 +81,7 @@ test "cuts and drops never make the screen later" (
   before = recorded.summarize().screen_ready_at
   after = predicted(recorded, cuts, links.filter(link => link.is_in(recorded)))
     .summarize().screen_ready_at
-  expect after.least <= before.least and after.mean <= before.mean and after.most <= before.most
+  expect after.least <= before.least
+    and after.typical <= before.typical
+    and after.most <= before.most
 }

@@ -213,25 +213,25 @@ fn replay(source: [u8], options: Options) -> u8 {
     return io.report(2, "whylate: {options.services}: {e}")
   }
 
-  (figures, measured_mean) = summarize_with_changes(recorded, options) catch e {
+  (figures, measured_time) = summarize_with_changes(recorded, options) catch e {
     return io.report(2, "whylate: {e}")
   }
 
   for at, each in recorded.starts { each.warnings().log_again(at + 1) }
-  print_report(figures, options, measured_mean)
+  print_report(figures, options, measured_time)
 }
 
 // If there are any changes, this also returns the screen's mean time without them.
 fn summarize_with_changes(recorded: Recording, options: Options) -> (Summary, Micros?) {
   wanted = changes.parse(recorded.list, options.cut, options.drop, options.add)
   if wanted.is_empty() { return (recorded.summarize(), none) }
-  (wanted.applied_to(recorded).summarize(), recorded.summarize().screen_ready_at.mean)
+  (wanted.applied_to(recorded).summarize(), recorded.summarize().screen_ready_at.typical)
 }
 
 // Returns the exit code.
-fn print_report(figures: Summary, options: Options, measured_mean: Micros? = none) -> u8 {
+fn print_report(figures: Summary, options: Options, measured_time: Micros? = none) -> u8 {
   verdict = options.verdict(figures)
-  Console.print(report.render(figures, measured_mean, verdict).trim_end())
+  Console.print(report.render(figures, measured_time, verdict).trim_end())
   if verdict?.is_met() else true { return 0 }
 
   // Lost output only changes the exit code by itself if that's 0.

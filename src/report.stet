@@ -8,9 +8,9 @@ import ./summary { ServiceSummary, Summary }
 const micros_per_tenth = 100
 const bar_columns = 40
 
-// If the summary is a prediction, `measured_mean` is the screen's mean time before the changes.
-pub fn render(summary: Summary, measured_mean: Micros? = none, verdict: Verdict? = none) -> Text {
-  verb = if measured_mean is none { "was" } else { "would be" }
+// If the summary is a prediction, `measured_time` is the screen's mean time before the changes.
+pub fn render(summary: Summary, measured_time: Micros? = none, verdict: Verdict? = none) -> Text {
+  verb = if measured_time is none { "was" } else { "would be" }
   var sections: List<Text> = [
     headline(summary, verb),
     chains(summary),
@@ -18,8 +18,8 @@ pub fn render(summary: Summary, measured_mean: Micros? = none, verdict: Verdict?
     savings(summary),
     bars(summary),
   ]
-  if measured_mean is some(measured) {
-    sections.insert(0, prediction(summary.screen_ready_at.mean, measured))
+  if measured_time is some(measured) {
+    sections.insert(0, prediction(summary.screen_ready_at.typical, measured))
   }
 
   if verdict is some(judged) { sections.push(goal_section(judged)) }
@@ -35,7 +35,7 @@ fn prediction(predicted: Micros, measured: Micros) -> Text {
 
 fn headline(summary: Summary, verb: Str) -> Text {
   ready_at = summary.screen_ready_at
-  opening = "{summary.screen} {verb} ready after {format_ms(ready_at.mean)} ms"
+  opening = "{summary.screen} {verb} ready after {format_ms(ready_at.typical)} ms"
   if summary.starts == 1 { return "{opening}.\n" }
   range = "{format_ms(ready_at.least)} to {format_ms(ready_at.most)}"
   "{opening} (the mean of {summary.starts} starts, from {range}).\n"
@@ -56,7 +56,7 @@ fn categories(summary: Summary) -> Text {
   "Where the time went (mean, in ms)\n" + service_table(
     summary,
     headings,
-    service => rounded_row(service.mean_startup).map(format_tenths),
+    service => rounded_row(service.typical_startup).map(format_tenths),
   )
 }
 
@@ -80,24 +80,25 @@ fn savings(summary: Summary) -> Text {
     + service_table(summary, headings, service => [
       "{service.starts_on_chain} of {summary.starts}",
       service.slack.map(slack => format_ms(slack.least)) else "not needed",
-      service.slack.map(slack => format_ms(slack.mean)) else "not needed",
-      format_ms(service.direct_saving.mean),
+      service.slack.map(slack => format_ms(slack.typical)) else "not needed",
+      format_ms(service.direct_saving.typical),
     ])
 }
 
 fn bars(summary: Summary) -> Text {
-  end = summary.services.map(service => service.ready_at.mean).max() else panic("there's a screen")
+  end = summary.services.map(service => service.ready_at.typical).max()
+    else panic("there's a screen")
   "Timeline (mean, in ms; # was on a reported chain)\n"
     + service_table(summary, ["ready at"], service => [
-      format_ms(service.ready_at.mean),
+      format_ms(service.ready_at.typical),
       bar(service, end),
     ])
 }
 
 // The bar covers each column that the startup touches, on a scale from 0 to `end`.
 fn bar(service: ServiceSummary, end: Micros) -> Text {
-  first = bar_column(service.ready_at.mean - service.mean_startup.total(), end)
-  last = bar_column(service.ready_at.mean, end)
+  first = bar_column(service.ready_at.typical - service.typical_startup.total(), end)
+  last = bar_column(service.ready_at.typical, end)
   mark = if service.starts_on_chain > 0 { "#" } else { "-" }
   "|{mark.repeat(last - first + 1).pad_start(last + 1).pad_end(bar_columns)}|"
 }

@@ -20,30 +20,30 @@ pub data Chain { services: List<Text>, starts: Int }
 pub data ServiceSummary {
   name: Text,
   ready_at: Spread,
-  mean_startup: Breakdown,
+  typical_startup: Breakdown,
   starts_on_chain: Size,
   slack: Spread?,  // This is none if the screen doesn't need the service.
   direct_saving: Spread,
   longest_path: Micros?,  // Through it to the screen, in any start.
 }
 
-pub data Spread { least: Micros, mean: Micros, most: Micros }
+pub data Spread { least: Micros, typical: Micros, most: Micros }
 
 spec fn Spread.is_of(self, times: [Micros]) -> Bool {
   times.has(@least)
     and times.has(@most)
     and (every time in times { @least <= time <= @most })
-    and @mean == times.sum() / times.size
+    and @typical == times.sum() / times.size
 }
 
 fn Spread.of(times: [Micros]) -> Spread {
   require times.size > 0
   claim result.is_of(times)
-  claim if every time in times { time == 0 } { result == Spread { least: 0, mean: 0, most: 0 } }
+  claim if every time in times { time == 0 } { result == Spread { least: 0, typical: 0, most: 0 } }
 
   Spread {
     least: times.min() else panic("there's a time"),
-    mean: Int(times.sum(time => i128(time)) / times.size),
+    typical: Int(times.sum(time => i128(time)) / times.size),
     most: times.max() else panic("there's a time"),
   }
 }
@@ -155,14 +155,14 @@ fn summarize_services(plan: Plan, analyses: [Analysis]) -> List<ServiceSummary> 
     summarize_service(plan.services[service].name, service, analyses)
   })
 
-  rows.sorted_by(row => row.ready_at.mean)
+  rows.sorted_by(row => row.ready_at.typical)
 }
 
 spec fn ServiceSummary.has_figures_of(self, service: Size, analyses: [Analysis]) -> Bool {
   if any start in analyses { service >= start.startups.size } { return false }
   slacks = analyses.filter_map(start => start.slacks[service])
   @ready_at.is_of(analyses.map(start => start.timeline.ready_at[service]))
-    and @mean_startup.is_mean_of(analyses.map(start => start.startups[service]))
+    and @typical_startup.is_mean_of(analyses.map(start => start.startups[service]))
     and @starts_on_chain == analyses.count(start => start.chain.has(service))
     and @direct_saving.is_of(analyses.map(start => start.savings[service]))
     and (every start in analyses {
@@ -203,14 +203,14 @@ fn summarize_service(name: Str, service: Size, analyses: [Analysis]) -> ServiceS
   require analyses.size > 0
   claim result.name == name and result.has_figures_of(service, analyses)
   claim if every start in analyses { not start.chain.has(service) } {
-    result.direct_saving == Spread { least: 0, mean: 0, most: 0 }
+    result.direct_saving == Spread { least: 0, typical: 0, most: 0 }
   }
 
   slacks = analyses.filter_map(start => start.slacks[service])
   ServiceSummary {
     name,
     ready_at: Spread.of(analyses.map(start => start.timeline.ready_at[service])),
-    mean_startup: breakdown.mean(analyses.map(start => start.startups[service])),
+    typical_startup: breakdown.mean(analyses.map(start => start.startups[service])),
     starts_on_chain: analyses.count(start => start.chain.has(service)),
     slack: if slacks.is_empty() { none } else { Spread.of(slacks) },
     direct_saving: Spread.of(analyses.map(start => start.savings[service])),
@@ -223,7 +223,7 @@ spec fn is_off_all(chains: [Chain], name: Text) -> Bool {
 }
 
 spec fn ServiceSummary.gets_no_credit(self) -> Bool {
-  @direct_saving == Spread { least: 0, mean: 0, most: 0 } and @starts_on_chain == 0
+  @direct_saving == Spread { least: 0, typical: 0, most: 0 } and @starts_on_chain == 0
 }
 
 spec fn is_listed_path(names: [Text], services: [Service], screen: Str) -> Bool {

@@ -13,7 +13,7 @@ fn summarize_sleeps(starts: [[Micros; 4]]) -> Summary {
 
 test "each start has its own chain, whatever the means suggest" {
   summary = summarize_sleeps([[100, 20, 5, 1], [10, 20, 5, 1], [10, 23, 5, 1]])
-  expect summary.screen_ready_at == Spread { least: 25, mean: 52, most: 105 }
+  expect summary.screen_ready_at == Spread { least: 25, typical: 52, most: 105 }
   expect summary.chains == [
     Chain { services: ["maps", "screen"], starts: 2 },
     Chain { services: ["bus", "screen"], starts: 1 },
@@ -21,11 +21,11 @@ test "each start has its own chain, whatever the means suggest" {
   expect summary.services.map(service => copy service.name) == ["radio", "maps", "bus", "screen"]
   expect summary.services[2] == ServiceSummary {
     name: "bus",
-    ready_at: Spread { least: 10, mean: 40, most: 100 },
-    mean_startup: Breakdown { sleep: 40 },
+    ready_at: Spread { least: 10, typical: 40, most: 100 },
+    typical_startup: Breakdown { sleep: 40 },
     starts_on_chain: 1,
-    slack: Spread { least: 0, mean: 7, most: 13 },
-    direct_saving: Spread { least: 0, mean: 26, most: 80 },
+    slack: Spread { least: 0, typical: 7, most: 13 },
+    direct_saving: Spread { least: 0, typical: 26, most: 80 },
     longest_path: 105,
   }
 }
