@@ -1,5 +1,6 @@
 import ./breakdown { Breakdown }
 import ./drawn_recordings { DrawnRecording, Position, name_of }
+import ./summary { Average }
 
 type Amount = Int where 0 <= it <= 300
 data DrawnCut { service: Position, category: Category, amount: Amount? }
@@ -78,9 +79,10 @@ test "cuts and drops never make the screen later" (
   links: List<DrawnLink>,
 ) {
   recorded = drawn.recording()
-  before = recorded.summarize().screen_ready_at
+  average = each(Average.all)
+  before = recorded.summarize(average).screen_ready_at
   after = predicted(recorded, cuts, links.filter(link => link.is_in(recorded)))
-    .summarize().screen_ready_at
+    .summarize(average).screen_ready_at
   expect after.least <= before.least
     and after.typical <= before.typical
     and after.most <= before.most

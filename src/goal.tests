@@ -1,6 +1,7 @@
 import ./drawn_recordings { DrawnRecording }
 import ./plan { ServiceList }
 import ./recording { Start }
+import ./summary { Average }
 
 // The model lists every path, by name.
 fn paths_to(list: ServiceList, name: Text) -> List<List<Text>> {
@@ -21,7 +22,7 @@ test "a verdict is what trying every path in every start gives" (
 ) {
   goal = half_ticks * 25
   recorded = drawn.recording()
-  figures = recorded.summarize()
+  figures = recorded.summarize(each(Average.all))
   paths = paths_to(recorded.list, recorded.list.screen)
   var overruns = List<Overrun>()
   for row in figures.services {

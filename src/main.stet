@@ -13,7 +13,7 @@ import ./recording { Recording }
 import ./report
 import ./signals
 import ./start { Measurement }
-import ./summary { Summary }
+import ./summary { Average, Summary }
 
 // Starts a list of services, and shows what decided when their screen was ready.
 data Options {
@@ -27,6 +27,7 @@ data Options {
   drop: List<Text>,     // predict without a prerequisite
   add: List<Text>,      // predict with another prerequisite
   goal: Period?,        // when the screen should be ready, in every start
+  median: Bool,         // report medians over the starts, in place of means
 }
   where not replay or (starts is none and interval is none and timeout is none and save is none),
     "--replay can't be used with --starts, --interval, --timeout or --save",
@@ -52,6 +53,10 @@ fn Options.start_count(self) -> StartCount { @starts else 3 }
 
 fn Options.timing(self) -> Timing {
   Timing { interval: @interval else 5ms, timeout: @timeout else 60s }
+}
+
+fn Options.average(self) -> Average {
+  if @median { :median } else { :mean }
 }
 
 fn Options.verdict(self, figures: Summary) -> Verdict? {
@@ -127,7 +132,7 @@ fn main() -> u8 {
   claim never uses summary.summarize except [run_live, replay]
   claim before Console.print(_) { summary.summarize returned _ }
   claim before report.render(shown) {
-    any summary.summarize(_, _) returned figures { figures == shown }
+    any summary.summarize(_, _, _) returned figures { figures == shown }
   }
 
   options = cli.read<Options>("whylate") catch e { return cli.report(e) }
@@ -137,7 +142,7 @@ fn main() -> u8 {
 
 fn run_live(source: [u8], options: Options) -> u8 {
   // There's a report only if every start and its cleanup succeeded, and it's about those starts.
-  claim before summary.summarize(summarized, times) {
+  claim before summary.summarize(summarized, times, _) {
     measure_and_clean_up never failed
       and (any plan.parse(_) returned parsed {
         any plan.number_services(given) returned numbered {
@@ -151,7 +156,7 @@ fn run_live(source: [u8], options: Options) -> u8 {
 
   // The recording is of the same starts as the report.
   claim before Recording.of(list, numbered, measurements) {
-    numbered.is_numbering_of(list) and any summary.summarize(summarized, times) returned _ {
+    numbered.is_numbering_of(list) and any summary.summarize(summarized, times, _) returned _ {
       summarized == numbered and times == measurements.map(each => each.startups)
     }
   }
@@ -191,7 +196,7 @@ fn run_live(source: [u8], options: Options) -> u8 {
   }
 
   starts = measured else return 1
-  figures = summary.summarize(services, starts.map(each => copy each.startups))
+  figures = summary.summarize(services, starts.map(each => copy each.startups), options.average())
   if options.save is some(file) {
     io.save(file.path(), Recording.of(listed, services, starts).encode()) catch e {
       Log.line("whylate: the recording wasn't saved: {e}")
@@ -221,11 +226,15 @@ fn replay(source: [u8], options: Options) -> u8 {
   print_report(figures, options, measured_time)
 }
 
-// If there are any changes, this also returns the screen's mean time without them.
+// If there are any changes, this also returns the screen's typical time without them.
 fn summarize_with_changes(recorded: Recording, options: Options) -> (Summary, Micros?) {
   wanted = changes.parse(recorded.list, options.cut, options.drop, options.add)
-  if wanted.is_empty() { return (recorded.summarize(), none) }
-  (wanted.applied_to(recorded).summarize(), recorded.summarize().screen_ready_at.typical)
+  average = options.average()
+  if wanted.is_empty() { return (recorded.summarize(average), none) }
+  (
+    wanted.applied_to(recorded).summarize(average),
+    recorded.summarize(average).screen_ready_at.typical,
+  )
 }
 
 // Returns the exit code.

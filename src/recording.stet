@@ -4,7 +4,7 @@ import json { Json }
 import ./breakdown { Breakdown }
 import ./plan { Name, Plan, ServiceList }
 import ./start { Measurement }
-import ./summary { Summary }
+import ./summary { Average, Summary }
 import ./warnings { Warnings }
 
 const max_time = 1_000_000_000_000
@@ -98,9 +98,9 @@ fn Start.check_names(self, number: Int, services: Set<Text>) {
   }
 }
 
-pub fn Recording.summarize(self) -> Summary {
+pub fn Recording.summarize(self, average: Average) -> Summary {
   numbered = plan.number_services(@list)
-  summary.summarize(numbered, @starts.map(start => start.startups(numbered)))
+  summary.summarize(numbered, @starts.map(start => start.startups(numbered)), average)
 }
 
 fn Start.startups(self, numbered: Plan) -> List<Breakdown> {

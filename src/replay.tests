@@ -416,3 +416,311 @@ test "a service that's off the deciding chain can still be over the goal" {
     """
   expect replay(parallel, "--goal 600ms") == CommandResult { exit_code: 3, stdout: expected }
 }
+
+const odd_start = `
+  {"list": {"screen": "ui", "services": [
+    {"name": "db", "command": ["false"], "after": [], "ready": "exit"},
+    {"name": "gps", "command": ["false"], "after": [], "ready": "exit"},
+    {"name": "logger", "command": ["false"], "after": ["db"], "ready": "exit"},
+    {"name": "ui", "command": ["false"], "after": ["db", "gps"], "ready": "exit"}
+  ]}, "starts": [
+    {"times": {
+      "db": {"computing": 150000, "storage": 3000000, "sleep": 50000},
+      "gps": {"computing": 20000, "queueing": 30000, "sleep": 600000},
+      "logger": {"computing": 40000, "storage": 60000},
+      "ui": {"computing": 200000, "storage": 100000}
+    }},
+    {"times": {
+      "db": {"computing": 140000, "storage": 10000, "sleep": 50000},
+      "gps": {"computing": 20000, "sleep": 570000},
+      "logger": {"computing": 30000},
+      "ui": {"computing": 190000}
+    }},
+    {"times": {
+      "db": {"computing": 150000, "storage": 20000, "sleep": 50000},
+      "gps": {"computing": 20000, "sleep": 580000},
+      "logger": {"computing": 40000},
+      "ui": {"computing": 200000}
+    }}
+  ]}
+  `
+
+const odd_start_medians = """
+  ui was ready after 800.0 ms (the median of 3 starts, from 780.0 to 3500.0).
+
+  Deciding chain in 2 of 3 starts: gps -> ui
+  Deciding chain in 1 of 3 starts: db -> ui
+
+  Where the time went (median, in ms)
+  service  startup  computing  queueing  storage  sleep  unexplained
+  db         220.0      150.0       0.0     20.0   50.0          0.0
+  logger      40.0       40.0       0.0      0.0    0.0          0.0
+  gps        600.0       20.0       0.0      0.0  580.0          0.0
+  ui         200.0      200.0       0.0      0.0    0.0          0.0
+
+  Where to save (in ms; a saving is what the screen gains if that service alone takes no time)
+  service  on the chain  least slack  median slack  median saving
+  db             1 of 3          0.0         380.0            0.0
+  logger         0 of 3   not needed    not needed            0.0
+  gps            2 of 3          0.0           0.0          380.0
+  ui             3 of 3          0.0           0.0          200.0
+
+  Timeline (median, in ms; # was on a reported chain)
+  service  ready at
+  db          220.0  |###########                             |
+  logger      260.0  |          ---                           |
+  gps         600.0  |##############################          |
+  ui          800.0  |                             ###########|
+
+  """
+
+test "with --median, one odd start doesn't spoil the report" {
+  expect replay(odd_start, "--median") == CommandResult { stdout: odd_start_medians }
+}
+
+test "without --median, the odd start counts toward the means" {
+  expected = """
+    ui was ready after 1693.3 ms (the mean of 3 starts, from 780.0 to 3500.0).
+
+    Deciding chain in 2 of 3 starts: gps -> ui
+    Deciding chain in 1 of 3 starts: db -> ui
+
+    Where the time went (mean, in ms)
+    service  startup  computing  queueing  storage  sleep  unexplained
+    gps        613.3       20.0      10.0      0.0  583.3          0.0
+    db        1206.6      146.6       0.0   1010.0   50.0          0.0
+    logger      56.6       36.6       0.0     20.0    0.0          0.0
+    ui         230.0      196.6       0.0     33.4    0.0          0.0
+
+    Where to save (in ms; a saving is what the screen gains if that service alone takes no time)
+    service  on the chain  least slack  mean slack  mean saving
+    gps            2 of 3          0.0       850.0        256.6
+    db             1 of 3          0.0       256.6        850.0
+    logger         0 of 3   not needed  not needed          0.0
+    ui             3 of 3          0.0         0.0        230.0
+
+    Timeline (mean, in ms; # was on a reported chain)
+    service  ready at
+    gps         613.3  |###############                         |
+    db         1206.6  |#############################           |
+    logger     1263.3  |                            --          |
+    ui         1693.3  |                                  ######|
+
+    """
+  expect replay(odd_start) == CommandResult { stdout: expected }
+}
+
+test "with --median, the odd start still misses the goal" {
+  ending = """
+
+    Goal of 1000.0 ms: met in 2 of 3 starts
+    service  over by
+    db        2500.0
+    ui        2500.0
+
+    """
+  expect replay(odd_start, "--median --goal 1s")
+    == CommandResult { exit_code: 3, stdout: odd_start_medians + ending }
+}
+
+test "a prediction can give medians" {
+  expected = """
+    Prediction: 300.0 ms sooner than the measured 800.0 ms.
+
+    ui would be ready after 500.0 ms (the median of 3 starts, from 480.0 to 3500.0).
+
+    Deciding chain in 2 of 3 starts: gps -> ui
+    Deciding chain in 1 of 3 starts: db -> ui
+
+    Where the time went (median, in ms)
+    service  startup  computing  queueing  storage  sleep  unexplained
+    db         220.0      150.0       0.0     20.0   50.0          0.0
+    logger      40.0       40.0       0.0      0.0    0.0          0.0
+    gps        300.0       20.0       0.0      0.0  280.0          0.0
+    ui         200.0      200.0       0.0      0.0    0.0          0.0
+
+    Where to save (in ms; a saving is what the screen gains if that service alone takes no time)
+    service  on the chain  least slack  median slack  median saving
+    db             1 of 3          0.0          80.0            0.0
+    logger         0 of 3   not needed    not needed            0.0
+    gps            2 of 3          0.0           0.0           80.0
+    ui             3 of 3          0.0           0.0          200.0
+
+    Timeline (median, in ms; # was on a reported chain)
+    service  ready at
+    db          220.0  |##################                      |
+    logger      260.0  |                 ----                   |
+    gps         300.0  |########################                |
+    ui          500.0  |                       #################|
+
+    """
+  expect replay(odd_start, "--cut gps:sleep=300ms --median") == CommandResult { stdout: expected }
+}
+
+const four_starts = `
+  {"list": {"screen": "ui", "services": [
+    {"name": "bus", "command": ["false"], "after": [], "ready": "exit"},
+    {"name": "ui", "command": ["false"], "after": ["bus"], "ready": "exit"}
+  ]}, "starts": [
+    {"times": {"bus": {"sleep": 400000}, "ui": {"computing": 80000}}},
+    {"times": {"bus": {"sleep": 100000}, "ui": {"computing": 50000}}},
+    {"times": {"bus": {"sleep": 900000}, "ui": {"computing": 70000}}},
+    {"times": {"bus": {"sleep": 200000}, "ui": {"computing": 60000}}}
+  ]}
+  `
+
+test "the median of an even number of starts is the lower middle one" {
+  expected = """
+    ui was ready after 260.0 ms (the median of 4 starts, from 150.0 to 970.0).
+
+    Deciding chain in 4 of 4 starts: bus -> ui
+
+    Where the time went (median, in ms)
+    service  startup  computing  queueing  storage  sleep  unexplained
+    bus        200.0        0.0       0.0      0.0  200.0          0.0
+    ui          60.0       60.0       0.0      0.0    0.0          0.0
+
+    Where to save (in ms; a saving is what the screen gains if that service alone takes no time)
+    service  on the chain  least slack  median slack  median saving
+    bus            4 of 4          0.0           0.0          200.0
+    ui             4 of 4          0.0           0.0           60.0
+
+    Timeline (median, in ms; # was on a reported chain)
+    service  ready at
+    bus         200.0  |###############################         |
+    ui          260.0  |                              ##########|
+
+    """
+  expect replay(four_starts, "--median") == CommandResult { stdout: expected }
+}
+
+const uneven_chain = `
+  {"list": {"screen": "ui", "services": [
+    {"name": "a", "command": ["false"], "after": [], "ready": "exit"},
+    {"name": "b", "command": ["false"], "after": ["a"], "ready": "exit"},
+    {"name": "c", "command": ["false"], "after": [], "ready": "exit"},
+    {"name": "ui", "command": ["false"], "after": ["b", "c"], "ready": "exit"}
+  ]}, "starts": [
+    {"times": {
+      "a": {"sleep": 500000},
+      "b": {"computing": 100000},
+      "c": {"storage": 150000},
+      "ui": {"computing": 50000}
+    }, "held_up": true},
+    {"times": {
+      "a": {"sleep": 100000},
+      "b": {"computing": 400000},
+      "c": {"storage": 180000},
+      "ui": {"computing": 50000}
+    }},
+    {"times": {
+      "a": {"sleep": 110000},
+      "b": {"computing": 120000},
+      "c": {"storage": 300000},
+      "ui": {"computing": 50000}
+    }}
+  ]}
+  `
+
+test "a ready time has its own median, which isn't a sum of median startups" {
+  expected = """
+    ui was ready after 550.0 ms (the median of 3 starts, from 350.0 to 650.0).
+
+    Deciding chain in 2 of 3 starts: a -> b -> ui
+    Deciding chain in 1 of 3 starts: c -> ui
+
+    Where the time went (median, in ms)
+    service  startup  computing  queueing  storage  sleep  unexplained
+    a          110.0        0.0       0.0      0.0  110.0          0.0
+    c          180.0        0.0       0.0    180.0    0.0          0.0
+    b          120.0      120.0       0.0      0.0    0.0          0.0
+    ui          50.0       50.0       0.0      0.0    0.0          0.0
+
+    Where to save (in ms; a saving is what the screen gains if that service alone takes no time)
+    service  on the chain  least slack  median slack  median saving
+    a              2 of 3          0.0           0.0          100.0
+    c              1 of 3          0.0         320.0            0.0
+    b              2 of 3          0.0           0.0          100.0
+    ui             3 of 3          0.0           0.0           50.0
+
+    Timeline (median, in ms; # was on a reported chain)
+    service  ready at
+    a           110.0  |########                                |
+    c           180.0  |##############                          |
+    b           500.0  |                           ##########   |
+    ui          550.0  |                                    ####|
+
+    """
+  warning = "whylate: warning: the profiler was held up during start 1, so that start's times and chain may be wrong\n"
+  expect replay(uneven_chain, "--median") == CommandResult { stdout: expected, stderr: warning }
+}
+
+const unneeded_bus = `
+  {"list": {"screen": "ui", "services": [
+    {"name": "bus", "command": ["false"], "after": [], "ready": "exit"},
+    {"name": "ui", "command": ["false"], "after": [], "ready": "exit"}
+  ]}, "starts": [
+    {"times": {"bus": {"sleep": 30090}, "ui": {"computing": 100099}}},
+    {"times": {"bus": {"sleep": 900000}, "ui": {"computing": 100010}}},
+    {"times": {"bus": {"sleep": 30020}, "ui": {"computing": 100190}}}
+  ]}
+  `
+
+test "a prediction's label compares the printed medians" {
+  expected = """
+    Prediction: 30.2 ms later than the measured 100.0 ms.
+
+    ui would be ready after 130.2 ms (the median of 3 starts, from 130.1 to 1000.0).
+
+    Deciding chain in 3 of 3 starts: bus -> ui
+
+    Where the time went (median, in ms)
+    service  startup  computing  queueing  storage  sleep  unexplained
+    bus         30.0        0.0       0.0      0.0   30.0          0.0
+    ui         100.0      100.0       0.0      0.0    0.0          0.0
+
+    Where to save (in ms; a saving is what the screen gains if that service alone takes no time)
+    service  on the chain  least slack  median slack  median saving
+    bus            3 of 3          0.0           0.0           30.0
+    ui             3 of 3          0.0           0.0          100.0
+
+    Timeline (median, in ms; # was on a reported chain)
+    service  ready at
+    bus          30.0  |##########                              |
+    ui          130.2  |         ###############################|
+
+    """
+  expect replay(unneeded_bus, "--median --add ui:bus") == CommandResult { stdout: expected }
+}
+
+const one_start = `
+  {"list": {"screen": "ui", "services": [
+    {"name": "ui", "command": ["false"], "after": [], "ready": "exit"}
+  ]}, "starts": [
+    {"times": {"ui": {"computing": 12500, "sleep": 30000}}}
+  ]}
+  `
+
+test "a single start is its own median" {
+  expected = """
+    ui was ready after 42.5 ms.
+
+    Deciding chain in 1 of 1 start: ui
+
+    Where the time went (median, in ms)
+    service  startup  computing  queueing  storage  sleep  unexplained
+    ui          42.5       12.5       0.0      0.0   30.0          0.0
+
+    Where to save (in ms; a saving is what the screen gains if that service alone takes no time)
+    service  on the chain  least slack  median slack  median saving
+    ui             1 of 1          0.0           0.0           42.5
+
+    Timeline (median, in ms; # was on a reported chain)
+    service  ready at
+    ui           42.5  |########################################|
+
+    Goal of 50.0 ms: met in 1 of 1 start
+
+    """
+  expect replay(one_start, "--median --goal 50ms") == CommandResult { stdout: expected }
+}

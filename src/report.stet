@@ -8,7 +8,7 @@ import ./summary { ServiceSummary, Summary }
 const micros_per_tenth = 100
 const bar_columns = 40
 
-// If the summary is a prediction, `measured_time` is the screen's mean time before the changes.
+// If the summary is a prediction, `measured_time` is the screen's typical time before the changes.
 pub fn render(summary: Summary, measured_time: Micros? = none, verdict: Verdict? = none) -> Text {
   verb = if measured_time is none { "was" } else { "would be" }
   var sections: List<Text> = [
@@ -38,7 +38,7 @@ fn headline(summary: Summary, verb: Str) -> Text {
   opening = "{summary.screen} {verb} ready after {format_ms(ready_at.typical)} ms"
   if summary.starts == 1 { return "{opening}.\n" }
   range = "{format_ms(ready_at.least)} to {format_ms(ready_at.most)}"
-  "{opening} (the mean of {summary.starts} starts, from {range}).\n"
+  "{opening} (the {summary.average.name} of {summary.starts} starts, from {range}).\n"
 }
 
 fn chains(summary: Summary) -> Text {
@@ -53,7 +53,7 @@ fn chains(summary: Summary) -> Text {
 
 fn categories(summary: Summary) -> Text {
   headings: List<Text> = ["startup", "computing", "queueing", "storage", "sleep", "unexplained"]
-  "Where the time went (mean, in ms)\n" + service_table(
+  "Where the time went ({summary.average.name}, in ms)\n" + service_table(
     summary,
     headings,
     service => rounded_row(service.typical_startup).map(format_tenths),
@@ -75,7 +75,8 @@ fn rounded_row(startup: Breakdown) -> [Int; 6] {
 }
 
 fn savings(summary: Summary) -> Text {
-  headings: List<Text> = ["on the chain", "least slack", "mean slack", "mean saving"]
+  average = summary.average.name
+  headings: List<Text> = ["on the chain", "least slack", "{average} slack", "{average} saving"]
   "Where to save (in ms; a saving is what the screen gains if that service alone takes no time)\n"
     + service_table(summary, headings, service => [
       "{service.starts_on_chain} of {summary.starts}",
@@ -88,7 +89,7 @@ fn savings(summary: Summary) -> Text {
 fn bars(summary: Summary) -> Text {
   end = summary.services.map(service => service.ready_at.typical).max()
     else panic("there's a screen")
-  "Timeline (mean, in ms; # was on a reported chain)\n"
+  "Timeline ({summary.average.name}, in ms; # was on a reported chain)\n"
     + service_table(summary, ["ready at"], service => [
       format_ms(service.ready_at.typical),
       bar(service, end),

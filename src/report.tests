@@ -1,11 +1,12 @@
 import ./plan { Plan, Service }
+import ./summary { Average }
 import ./timeline { Prerequisites }
 
 // Each start has the startups of the maps, and of the screen that needs them.
-fn report_of(starts: [List<Breakdown>]) -> Text {
+fn report_of(starts: [List<Breakdown>], average: Average) -> Text {
   services = ["maps", "screen"].map(name => Service { name, command: [name], ready: :exit })
   prerequisites = Prerequisites { needs: [[], [0]], screen: 1 }
-  render(summary.summarize(Plan { services, prerequisites }, starts))
+  render(summary.summarize(Plan { services, prerequisites }, starts, average))
 }
 
 test "the printed categories add up to the printed startup" (
@@ -17,14 +18,14 @@ test "the printed categories add up to the printed startup" (
     [Breakdown { computing, queueing, storage, sleep, unexplained }, Breakdown {}]
   })
 
-  text = report_of(starts)
+  text = report_of(starts, each(Average.all))
   row = text.lines().first_where(line => line.starts_with("maps ")) else panic("there's no row")
   figures = row.words().filter_map(word => word.replace(".", "").to_int())
   expect figures.size == 6 and figures[0] == figures[1..].sum()
 }
 
 test "a single start that takes no time can be shown" {
-  expect report_of([[Breakdown {}, Breakdown {}]]).starts_with(
+  expect report_of([[Breakdown {}, Breakdown {}]], each(Average.all)).starts_with(
     "screen was ready after 0.0 ms.\n\nDeciding chain in 1 of 1 start: maps -> screen\n"
   )
 }
@@ -37,7 +38,7 @@ test "each figure is printed under its own heading" {
     [Breakdown { sleep: bus * 1000 }, Breakdown { storage: maps * 1000 }, screen]
   })
 
-  expect render(summary.summarize(plan, starts)) == """
+  expect render(summary.summarize(plan, starts, :mean)) == """
     screen was ready after 49.1 ms (the mean of 3 starts, from 21.5 to 101.5).
 
     Deciding chain in 2 of 3 starts: maps -> screen

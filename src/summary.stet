@@ -1,18 +1,23 @@
 // Combines repeated starts. Chains, slack and savings are worked out for each start, and only then
 // averaged, since a timeline of mean startups could have a chain that no real start had.
 import ./breakdown { Breakdown, Micros, added_up }
+import ./median { is_median, is_median_startup }
 import ./plan { Plan, Service, are_names_of }
 import ./timeline { Prerequisites, Timeline }
 
 part summary_lemmas
 
+// How the typical figures are taken from those of the starts.
+pub type Average = mean | median
+
 pub data Summary {
+  average: Average,
   screen: Text,
   starts: Size,
   screen_ready_at: Spread,
   screen_times: List<Micros>,      // When it was ready in each start.
   chains: List<Chain>,             // The commonest is first.
-  services: List<ServiceSummary>,  // They're in the order that they become ready.
+  services: List<ServiceSummary>,  // They're in order of their typical ready times.
 }
 
 pub data Chain { services: List<Text>, starts: Int }
@@ -29,22 +34,45 @@ pub data ServiceSummary {
 
 pub data Spread { least: Micros, typical: Micros, most: Micros }
 
-spec fn Spread.is_of(self, times: [Micros]) -> Bool {
+spec fn Spread.is_of(self, times: [Micros], average: Average) -> Bool {
   times.has(@least)
     and times.has(@most)
     and (every time in times { @least <= time <= @most })
-    and @typical == times.sum() / times.size
+    and match average {
+      :mean => @typical == times.sum() / times.size
+      :median => is_median(@typical, times) and times.has(@typical)
+    }
 }
 
-fn Spread.of(times: [Micros]) -> Spread {
+fn Spread.of(times: [Micros], average: Average) -> Spread {
   require times.size > 0
-  claim result.is_of(times)
+  claim result.is_of(times, average)
   claim if every time in times { time == 0 } { result == Spread { least: 0, typical: 0, most: 0 } }
 
   Spread {
     least: times.min() else panic("there's a time"),
-    typical: Int(times.sum(time => i128(time)) / times.size),
+    typical: match average {
+      :mean => Int(times.sum(time => i128(time)) / times.size)
+      :median => median.of_times(times)
+    },
     most: times.max() else panic("there's a time"),
+  }
+}
+
+spec fn is_typical_startup(typical: Breakdown, startups: [Breakdown], average: Average) -> Bool {
+  match average {
+    :mean => typical.is_mean_of(startups)
+    :median => is_median_startup(typical, startups)
+  }
+}
+
+fn typical_startup(startups: [Breakdown], average: Average) -> Breakdown {
+  require startups.size > 0
+  claim is_typical_startup(result, startups, average)
+
+  match average {
+    :mean => breakdown.mean(startups)
+    :median => median.of_startups(startups)
   }
 }
 
@@ -94,16 +122,17 @@ fn analyze_each(plan: Plan, starts: [List<Breakdown>]) -> List<Analysis> {
 }
 
 // Each start has a breakdown for each of the plan's services.
-pub fn summarize(plan: Plan, starts: [List<Breakdown>]) -> Summary {
+pub fn summarize(plan: Plan, starts: [List<Breakdown>], average: Average) -> Summary {
   require starts.size > 0
-  claim result.starts == starts.size
+  claim result.starts == starts.size and result.average == average
   claim result.screen == plan.services[plan.prerequisites.screen].name
   claim result.screen_ready_at.is_of(
-    analyze_each(plan, starts).map(start => start.timeline.screen_ready_at())
+    analyze_each(plan, starts).map(start => start.timeline.screen_ready_at()),
+    average,
   )
   claim result.screen_times
     == analyze_each(plan, starts).map(start => start.timeline.screen_ready_at())
-  claim are_rows_of(result.services, plan, analyze_each(plan, starts))
+  claim are_rows_of(result.services, plan, analyze_each(plan, starts), average)
   claim are_chains_of(result.chains, plan, analyze_each(plan, starts))
   claim result.limits_paths_of(plan, starts)
 
@@ -119,14 +148,15 @@ pub fn summarize(plan: Plan, starts: [List<Breakdown>]) -> Summary {
 
   analyses = analyze_each(plan, starts)
   chains = count_chains(plan, analyses)
-  services = summarize_services(plan, analyses)
+  services = summarize_services(plan, analyses, average)
   screen_times = analyses.map(start => start.timeline.screen_ready_at())
   proof chains_follow_the_list(chains, plan, analyses)
-  proof rows_off_the_chains_save_nothing(services, chains, plan, analyses)
+  proof rows_off_the_chains_save_nothing(services, chains, plan, analyses, average)
   Summary {
+    average,
     screen: plan.services[plan.prerequisites.screen].name,
     starts: starts.size,
-    screen_ready_at: Spread.of(screen_times),
+    screen_ready_at: Spread.of(screen_times, average),
     screen_times,
     chains,
     services,
@@ -134,41 +164,55 @@ pub fn summarize(plan: Plan, starts: [List<Breakdown>]) -> Summary {
 }
 
 // Each service has a row, with its own name and its own figures, and there are no other rows.
-spec fn are_rows_of(rows: [ServiceSummary], plan: Plan, analyses: [Analysis]) -> Bool {
+spec fn are_rows_of(
+  rows: [ServiceSummary],
+  plan: Plan,
+  analyses: [Analysis],
+  average: Average,
+) -> Bool {
   rows.size == plan.services.size
     and (every number, service in plan.services {
       any row in rows {
-        row.name == service.name and row.has_figures_of(number, analyses)
+        row.name == service.name and row.has_figures_of(number, analyses, average)
       }
     })
     and every row in rows {
       any number, service in plan.services {
-        row.name == service.name and row.has_figures_of(number, analyses)
+        row.name == service.name and row.has_figures_of(number, analyses, average)
       }
     }
 }
 
-fn summarize_services(plan: Plan, analyses: [Analysis]) -> List<ServiceSummary> {
-  claim are_rows_of(result, plan, analyses)
+fn summarize_services(plan: Plan, analyses: [Analysis], average: Average) -> List<ServiceSummary> {
+  claim are_rows_of(result, plan, analyses, average)
 
   rows = List.filled_by(plan.services.size, service => {
-    summarize_service(plan.services[service].name, service, analyses)
+    summarize_service(plan.services[service].name, service, analyses, average)
   })
 
   rows.sorted_by(row => row.ready_at.typical)
 }
 
-spec fn ServiceSummary.has_figures_of(self, service: Size, analyses: [Analysis]) -> Bool {
+spec fn ServiceSummary.has_figures_of(
+  self,
+  service: Size,
+  analyses: [Analysis],
+  average: Average,
+) -> Bool {
   if any start in analyses { service >= start.startups.size } { return false }
   slacks = analyses.filter_map(start => start.slacks[service])
-  @ready_at.is_of(analyses.map(start => start.timeline.ready_at[service]))
-    and @typical_startup.is_mean_of(analyses.map(start => start.startups[service]))
+  @ready_at.is_of(analyses.map(start => start.timeline.ready_at[service]), average)
+    and is_typical_startup(
+      @typical_startup,
+      analyses.map(start => start.startups[service]),
+      average,
+    )
     and @starts_on_chain == analyses.count(start => start.chain.has(service))
-    and @direct_saving.is_of(analyses.map(start => start.savings[service]))
+    and @direct_saving.is_of(analyses.map(start => start.savings[service]), average)
     and (every start in analyses {
       is_path_limit(@longest_path, service, start.timeline.graph, start.startups)
     })
-    and if @slack is some(spread) { spread.is_of(slacks) } else { slacks.size == 0 }
+    and if @slack is some(spread) { spread.is_of(slacks, average) } else { slacks.size == 0 }
 }
 
 pub spec fn Summary.limits_paths_of(self, plan: Plan, starts: [List<Breakdown>]) -> Bool {
@@ -199,9 +243,14 @@ spec fn is_path_limit(
   }
 }
 
-fn summarize_service(name: Str, service: Size, analyses: [Analysis]) -> ServiceSummary {
+fn summarize_service(
+  name: Str,
+  service: Size,
+  analyses: [Analysis],
+  average: Average,
+) -> ServiceSummary {
   require analyses.size > 0
-  claim result.name == name and result.has_figures_of(service, analyses)
+  claim result.name == name and result.has_figures_of(service, analyses, average)
   claim if every start in analyses { not start.chain.has(service) } {
     result.direct_saving == Spread { least: 0, typical: 0, most: 0 }
   }
@@ -209,11 +258,11 @@ fn summarize_service(name: Str, service: Size, analyses: [Analysis]) -> ServiceS
   slacks = analyses.filter_map(start => start.slacks[service])
   ServiceSummary {
     name,
-    ready_at: Spread.of(analyses.map(start => start.timeline.ready_at[service])),
-    typical_startup: breakdown.mean(analyses.map(start => start.startups[service])),
+    ready_at: Spread.of(analyses.map(start => start.timeline.ready_at[service]), average),
+    typical_startup: typical_startup(analyses.map(start => start.startups[service]), average),
     starts_on_chain: analyses.count(start => start.chain.has(service)),
-    slack: if slacks.is_empty() { none } else { Spread.of(slacks) },
-    direct_saving: Spread.of(analyses.map(start => start.savings[service])),
+    slack: if slacks.is_empty() { none } else { Spread.of(slacks, average) },
+    direct_saving: Spread.of(analyses.map(start => start.savings[service]), average),
     longest_path: analyses.filter_map(start => start.longest_path_through(service)).max(),
   }
 }

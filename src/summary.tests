@@ -6,9 +6,11 @@ fn summarize_sleeps(starts: [[Micros; 4]]) -> Summary {
   services =
     ["bus", "maps", "screen", "radio"].map(name => Service { name, command: [name], ready: :exit })
   prerequisites = Prerequisites { needs: [[], [], [0, 1], []], screen: 2 }
-  summarize(Plan { services, prerequisites }, starts.map(times => times.map(sleep => Breakdown {
-    sleep,
-  })))
+  summarize(
+    Plan { services, prerequisites },
+    starts.map(times => times.map(sleep => Breakdown { sleep })),
+    :mean,
+  )
 }
 
 test "each start has its own chain, whatever the means suggest" {

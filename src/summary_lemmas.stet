@@ -37,21 +37,22 @@ proof fn rows_off_the_chains_save_nothing(
   chains: [Chain],
   plan: Plan,
   analyses: [Analysis],
+  average: Average,
 ) {
-  require are_rows_of(rows, plan, analyses), are_chains_of(chains, plan, analyses)
+  require are_rows_of(rows, plan, analyses, average), are_chains_of(chains, plan, analyses)
   claim every row in rows {
     if is_off_all(chains, row.name) { row.gets_no_credit() }
   }
 
   prove every row in rows {
     every number, service in plan.services {
-      if is_off_all(chains, service.name) and row.has_figures_of(number, analyses) {
+      if is_off_all(chains, service.name) and row.has_figures_of(number, analyses, average) {
         row.gets_no_credit()
       }
     }
   } by {
     prove every start in analyses { not start.chain.has(number) }
-    row_off_the_chains_saves_nothing(row, number, analyses)
+    row_off_the_chains_saves_nothing(row, number, analyses, average)
   }
 }
 
@@ -59,15 +60,16 @@ proof fn row_off_the_chains_saves_nothing(
   row: ServiceSummary,
   service: Size,
   analyses: [Analysis],
+  average: Average,
 ) {
-  require row.has_figures_of(service, analyses)
+  require row.has_figures_of(service, analyses, average)
   require every start in analyses { not start.chain.has(service) }
   claim row.gets_no_credit()
 
   prove every start in analyses { service < start.savings.size and start.savings[service] == 0 }
 
   savings = analyses.map(start => start.savings[service])
-  prove row.direct_saving.is_of(savings)
+  prove row.direct_saving.is_of(savings, average)
   prove every saving in savings { saving == 0 }
   prove savings.sum() == 0
 }
