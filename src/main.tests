@@ -425,3 +425,32 @@ test "a live run that misses its goal still saves, and a failed write outranks t
     expect (read_file(file) is not none) == (exit_code == 3)
   })
 }
+
+// In the first start, maps takes three seconds more than usual.
+fn run_with_odd_start(arguments: Str) -> CommandResult {
+  Exec.register_once("maps", Script { steps: [:sleep(3104ms)] })
+  run_command("scooter.json {arguments}")
+}
+
+test "a live run gives medians, even if its recording can't be saved" {
+  (saving, exit_code): (Str, Int) = each(("", 0), ("--save missing/boot.json", 101))
+  expected = scooter_report.replace("mean", "median").replace("to 155.0", "to 3155.0")
+  with_scooter(() => {
+    run = run_with_odd_start("--median {saving}")
+    expect run.exit_code == exit_code
+    expect run.stdout.words().list() == expected.words().list()
+  })
+}
+
+test "--median doesn't change what's saved, the warnings or the exit code" {
+  with_scooter(() => {
+    Exec.register("bus", Script { code: 1, steps: [:sleep(32ms), :stdout("up"), :sleep(9ms)] })
+    by_means = run_with_odd_start("-n 2 --goal 1s --save means.json")
+    by_medians = run_with_odd_start("-n 2 --goal 1s --save medians.json --median")
+    expect by_means.exit_code == 3 and by_medians.exit_code == 3
+    expect by_medians.stderr == by_means.stderr and by_means.stderr.contains("bus failed")
+    expect read_file("medians.json") == read_file("means.json")
+    expect run_command("--replay medians.json --goal 1s") == by_means
+    expect run_command("--replay medians.json --goal 1s --median") == by_medians
+  })
+}

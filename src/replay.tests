@@ -724,3 +724,8 @@ test "a single start is its own median" {
     """
   expect replay(one_start, "--median --goal 50ms") == CommandResult { stdout: expected }
 }
+
+test "with --median, the goal's table is in the other tables' order" {
+  expect replay(odd_start, "--median --goal 500ms").stdout
+    .ends_with("service  over by\ndb        3000.0\ngps        450.0\nui        3000.0\n")
+}

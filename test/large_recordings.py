@@ -9,14 +9,14 @@ LONGEST = dict.fromkeys(Times._fields[1:], 10**12)
 
 os.nice(19)  # The scripts that run beside this one measure time.
 
-for count, starts in [(200, 9_300), (47_000, 1)]:
+for count, starts, *options in [(200, 9_300), (200, 9_300, "--median"), (47_000, 1)]:
     names = [f"s{number}" for number in range(count)]
     services = [service(name, ["false"], after=names[at - 1:at]) for at, name in enumerate(names)]
     recording = json.dumps({
         "list": {"screen": names[-1], "services": services},
         "starts": [{"times": dict.fromkeys(names, LONGEST)}] * starts,
     })
-    command = [os.environ["PROGRAM"], "--replay", "/dev/stdin", "--goal", "1ms"]
+    command = [os.environ["PROGRAM"], "--replay", "/dev/stdin", "--goal", "1ms", *options]
     ended = subprocess.run(command, input=recording, capture_output=True, text=True)
     assert (ended.returncode, ended.stderr) == (3, ""), ended.stderr
 
