@@ -18,6 +18,12 @@ pub proof fn the_slowest_can_get_slower(times: [Micros], slowest: Size, slower: 
   require times.size >= 2, slowest < times.size, slower >= times[slowest]
   require every time in times { time <= times[slowest] }
   claim of_times(times.with_item_at(slowest, slower)) == of_times(times)
+
+  // The summary's claims use `is_median`, so this carries the rule over to its figures.
+  claim every median: Int {
+    is_median(median, times.with_item_at(slowest, slower)) == (median == of_times(times))
+      and is_median(median, times) == (median == of_times(times))
+  }
 }
 
 spec fn are_category_medians(medians: Breakdown, startups: [Breakdown]) -> Bool {
