@@ -86,6 +86,25 @@ The options are `--starts` (3), `--interval` between samples (5ms) and `--timeou
 (60s). The exit code is 1 if a start fails, 2 for a wrong option, list or recording, 3 for a missed
 goal, and 101 if the report or the recording can't be written.
 
+## When one start is odd
+
+    tmp/whylate demo/scooter.json --starts 5 --median
+
+One slow start, such as a cold first one, drags the means with it, and can make a service look like
+the best saving though it saves nothing in the others. Use `--median` when the first line's range is
+wide and you want the usual start. Keep the means if the occasional slow start is what you're after.
+
+    ui was ready after 800.0 ms (the median of 3 starts, from 780.0 to 3500.0).
+
+It works with a live run, a replay or a prediction, and gives a median wherever there was a mean.
+With an even number of starts, that's the lower of the two middle values. Every start still counts
+toward the chains, the range, the least slack and the goal. A recording doesn't keep the option, so
+give it again to replay with medians.
+
+Each figure has its own median, so a chain's startups needn't add up to the screen's time. But a
+service's categories always add up to its startup. If their medians don't, they're moved by just the
+difference, toward their times in a start that had the median startup.
+
 ## Trying changes against a goal
 
     tmp/whylate demo/scooter.json --save boot.json
@@ -157,10 +176,14 @@ unmentioned, though they can skew the times and the chain too.
     whylate: warning: the profiler was held up during start 1, so that start's times and chain may be wrong
 
 ## What's proved
-Of the figures that the report is printed from, whatever times were measured:
+Of the figures that the report is printed from, with or without `--median`, whatever was measured:
 - A service's categories, with unexplained time, add up exactly to its startup time: in each start,
-  in the mean and after rounding. Each category's mean is off by less than a microsecond, and
-  rounding moves it by less than 0.1 ms.
+  in the mean, in the median and after rounding. Each category's mean is off by less than a
+  microsecond, and rounding moves it by less than 0.1 ms.
+- With `--median`, the screen's time and each service's startup are the medians, and are times that
+  some start really had. With two or more starts, neither changes if its slowest value gets slower.
+- The categories are then their own medians if those add up to the startup. Otherwise they leave them
+  by just the difference in all, and none goes past its time in a start that had that startup.
 - The chains are a deciding chain of each start and no others, each with the number of starts that
   had it. A chain follows the `after` lists from a service with no prerequisites to the screen. Each
   link is a prerequisite that was ready last, and the chain's startups add up to the screen's time.
@@ -168,7 +191,7 @@ Of the figures that the report is printed from, whatever times were measured:
   what the screen would gain if that service took no time and the others took as long as they did.
 - In a start, one service running late by no more than its slack doesn't delay the screen, and any
   more delays it by the excess. No delay of one that's "not needed" reaches the screen.
-- Each service that was started has a row, with the least and the mean of its own figures.
+- Each service that was started has a row, with the least and the mean or median of its own figures.
 - A goal counts as met just if every start's screen is ready by then. If a path misses it in any
   start, each service on that path is listed as over by at least that much.
 - Cuts and drops never make any start's screen later.
@@ -194,7 +217,9 @@ These are only tested, with fakes in src/ and real processes in test/:
 - Keeping a start's warnings, writing and reading a recording, and so that a replay prints the same
   report and warnings. Recognizing the list under another name.
 - Reading the changes, and that they give the recording that editing it by hand would.
-- Handing the changed starts and the goal on to the report, its label, and the exit code.
+- Handing the changed starts, the goal and `--median` on to the report, its label, and the exit code.
+- That `--median` leaves the warnings, the exit code and the recording as they are, and which of a
+  service's categories move first to add up to its median startup.
 - How many starts met the goal, and that its table has no extra rows and no figure that's too high.
 - The order of the chains and the rows, and turning the figures into text.
 - That the cleanup gives each process SIGTERM and time to stop, unless they keep starting others.
