@@ -182,34 +182,38 @@ Of the figures that the report is printed from, with or without `--median`, what
   microsecond, and rounding moves it by less than 0.1 ms.
 - With `--median`, the screen's time and each service's startup are the medians, and are times that
   some start really had. With two or more starts, neither changes if its slowest value gets slower.
-- The categories are then their own medians if those add up to the startup. Otherwise they leave them
-  by just the difference in all, and none goes past its time in a start that had that startup.
-- The chains are a deciding chain of each start and no others, each with the number of starts that
-  had it. A chain follows the `after` lists from a service with no prerequisites to the screen. Each
-  link is a prerequisite that was ready last, and the chain's startups add up to the screen's time.
+- With `--median`, a service's categories are their own medians, if those add up to its startup. If
+  not, they're moved just enough to add up, toward their times in a start that had that startup, and
+  never past them.
+- Each start has one deciding chain in the report, with the number of starts that had it, and there
+  are no other chains. A chain follows the `after` lists from a service with no prerequisites to the
+  screen.
+- In a start that had a chain, each link is a prerequisite that was ready last, and the chain's
+  startups add up to that start's screen time. The means or medians in the tables needn't.
 - A service whose name is in none of the chains gets no saving. In a start, each saving is exactly
   what the screen would gain if that service took no time and the others took as long as they did.
 - In a start, one service running late by no more than its slack doesn't delay the screen, and any
   more delays it by the excess. No delay of one that's "not needed" reaches the screen.
 - Each service that was started has a row, with the least and the mean or median of its own figures.
-- A goal counts as met just if every start's screen is ready by then. If a path misses it in any
-  start, each service on that path is listed as over by at least that much.
+- A goal counts as met if every start's screen is ready by then, and not otherwise. If a path misses
+  it in any start, each service on that path is listed as over by at least that much.
 - Cuts and drops never make any start's screen later.
 
 Of a live run:
-- A service is launched only after each of its prerequisites is marked ready, and is timed from the
-  last of those marks. It's marked only after its announcement was heard, or for `"exit"`, after it
-  exited with 0, and with a time that was read after that.
+- A service is launched only after all its prerequisites count as ready, and is timed from the last.
+- A service counts as ready only once the profiler has heard its announcement or, for `"exit"`, seen
+  it exit with 0. Its ready time is read after that, so it may be later than the announcement.
 - Every start is followed by the cleanup. There's a report only if all the starts and their cleanups
   succeeded, and it's made from those starts. Each counts once, with each service's own times.
-- A recording is only saved once there's a report to print. Provided that no service was in the run
-  twice, it holds the list and each of those starts' times.
+- A recording is only saved once there's a report to print. It's built from the same services and
+  times as the report, provided that putting the list in order kept each service once.
 
 A replay runs no program.
 
 These are only tested, with fakes in src/ and real processes in test/:
 - Reading the JSON, refusing a cycle, and keeping each service once when the list is put in order.
 - Recognizing an announcement, hearing it promptly, and launching without delay.
+- Running `reset` before each start, untimed, and deciding that a service has timed out.
 - Naming the service that failed first, and warning of one that failed after it was ready.
 - Noticing that the profiler was held up, and warning of it.
 - Reaping orphans during a start, and reading from a service while it stops.
@@ -217,7 +221,8 @@ These are only tested, with fakes in src/ and real processes in test/:
 - Keeping a start's warnings, writing and reading a recording, and so that a replay prints the same
   report and warnings. Recognizing the list under another name.
 - Reading the changes, and that they give the recording that editing it by hand would.
-- Handing the changed starts, the goal and `--median` on to the report, its label, and the exit code.
+- That a replay's or a prediction's report is made from that recording's list and starts.
+- Handing the goal and `--median` on to the report, a prediction's label, and the exit code.
 - That `--median` leaves the warnings, the exit code and the recording as they are, and which of a
   service's categories move first to add up to its median startup.
 - How many starts met the goal, and that its table has no extra rows and no figure that's too high.
