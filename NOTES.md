@@ -1,11 +1,7 @@
 # Notes
 
 ## Open questions about the spec
-- **What should `--median` show when a service's category medians don't add up to its median
-  startup?** The ticket asks for both, but rule 1 says that a row adds up. Three starts of 100 ms, all
-  computing in one, all storage in another and all sleep in the third, have a median of 0 in every
-  category. Rule 1 is kept: the startup is its median, and the categories leave theirs by just the
-  difference, as "Other rules" says. Live runs will mostly need a little of that.
+None.
 
 ## Rules that must always hold
 1. A service's computing, queueing, storage, sleep and unexplained time add up exactly to its
