@@ -74,3 +74,16 @@ test "a thread that can't be sampled isn't reported as idle" {
   Fs.files.clear()
   expect profile_script(:exit, Script {}) fails NotReady { reason: :not_sampled(_), .. }
 }
+
+test "a service that has exited is gone while its announcement is still awaited" {
+  script = Script { code: each(0, 1), steps: [:sleep(5ms)] }
+  _ = tasks.all(
+    () => {
+      expect profile_script(:prints("up"), script) fails NotReady { .. }
+    },
+    () => {
+      _ = tasks.sleep(6ms)
+      expect Launched.children().map(child => Exec.pid(child)) == [0]
+    },
+  )
+}
