@@ -30,6 +30,8 @@ None.
 13. With `--median`, the screen's time and each service's startup are times that some start really
     had. With two or more starts, neither changes if its slowest value gets slower still.
 14. `--median` never changes a chain, a goal's verdict, a warning, the exit code or what's saved.
+15. No service waits longer, or fails, because the profiler keeps one that has exited looking alive.
+    An unrelated process that's later given its pid is never signalled.
 
 ## Other rules
 - A service announces readiness in one of three ways: systemd's `READY=1` message, a text that it
@@ -60,6 +62,8 @@ None.
   output are shown. Output is otherwise dropped.
 - A service that fails after it was ready, and before the start is over, gets a warning. The start
   still counts.
+- A service's own process is reaped as soon as it exits, so an `"exit"` service is gone before
+  anything that follows it is launched. What's left in its group runs on until the cleanup.
 - A service's orphans become the profiler's children, and each is reaped as soon as it exits.
 - However a start ends, all the services' process groups get SIGTERM together. A process that had it
   gets SIGKILL two seconds later, even if its service has exited. The profiler goes on as soon as

@@ -2,7 +2,7 @@
 import io
 import unix
 
-type Pid = Int where it > 1
+pub type Pid = Int where it > 1
 
 // `start_time` tells the process from a later one that has the same pid.
 pub data Descendant { pid: Pid, parent: Int, group: Int, start_time: Int, is_paused: Bool }

@@ -1,9 +1,10 @@
 import system { FakeDisk }
+import ./fake_machine
 
 with Fs, Disk, FileInfo, FileControl = FakeDisk.new()
 
 fn add_process(pid: Int, parent: Int, state: Str = "S", threads: Int = 1, group: Int = 7) {
-  Fs.files["/proc/{pid}/stat"] = "{pid} (a) Z (b) {state} {parent} {group} 7 0 -1 0 0 0 0 0 0 0 0 0 20 0 {threads} 0 99 0\n".bytes
+  Fs.files["/proc/{pid}/stat"] = fake_machine.stat(pid, parent, group, state, threads).bytes
 }
 
 fn pids_from(roots: [Int]) -> List<Int> { families(roots).map(each => Int(each.pid)) }

@@ -13,6 +13,11 @@ pub fn proc_files() -> List<(Text, Text)> {
   files
 }
 
+// What /proc/PID/stat holds.
+pub fn stat(pid: Int, parent: Int, group: Int, state: Str = "S", threads: Int = 1) -> Text {
+  "{pid} (a) Z (b) {state} {parent} {group} 7 0 -1 0 0 0 0 0 0 0 0 0 20 0 {threads} 0 99 0\n"
+}
+
 pub fn disk_with_proc() -> FakeDisk {
   var disk = FakeDisk.new()
   for (path, contents) in proc_files() { disk.files[path] = contents.bytes }

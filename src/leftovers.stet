@@ -6,7 +6,8 @@ import system
 import tasks
 import unix
 import ./descendants { Descendant }
-import ./process { Launched }
+import ./exits
+import ./process { Group, Launched }
 
 // How long a process has to clean up, between SIGTERM and SIGKILL.
 pub const grace = 2s
@@ -71,12 +72,19 @@ pub fn Leftovers.stop_all(self) {
 // Stops the process group of each command that has been launched. It only kills the processes that
 // had the SIGTERM, and leaves any that began later for `stop_all`.
 pub fn stop_groups() {
-  // `reset` has no pid once it has been stopped.
-  leaders = Launched.children().filter(child => Exec.pid(child) != 0)
-  groups = Set.of(leaders.map(leader => Exec.pid(leader)))
+  groups = Launched.take_groups()
+  leaders = groups.map(group => group.leader)
   while_stopping(() => {
     asked = members_of(groups)
-    for leader in leaders { _ = Exec.signal(leader, :term, group: true) }
+    occupied = Set.of(asked.map(member => member.group))
+    for group in groups {
+      if not exits.is_reaped(group.leader) {
+        _ = Exec.signal(group.leader, :term, group: true)
+      } else if occupied.has(group.id) and not is_reused(group) {
+        _ = ProcessControl.signal_group(group.id, :term)
+      }
+    }
+
     for member in asked { member.resume() }
     if wait_for_groups(leaders, () => members_of(groups)) { return }
 
@@ -89,9 +97,15 @@ pub fn stop_groups() {
   })
 }
 
-fn members_of(groups: Set<Int>) -> List<Descendant> {
-  descendants.families([Process.pid()]).filter(each => groups.has(each.group))
+fn members_of(groups: [Group]) -> List<Descendant> {
+  running = descendants.families([Process.pid()])
+  ids = Set.of(groups.filter(group => not is_reused(group)).map(group => Int(group.id)))
+  running.filter(each => ids.has(each.group))
 }
+
+// Whether another process now has the leader's pid. Linux only gives it out once the group is
+// empty.
+fn is_reused(group: Group) -> Bool { exits.is_reaped(group.leader) and Process.is_alive(group.id) }
 
 // Returns true once the leaders have ended and no member is found, or false after the grace.
 fn wait_for_groups(leaders: [exec.ChildId], find_members: fn() -> List<Descendant>) -> Bool {
@@ -109,12 +123,7 @@ fn wait_for_groups(leaders: [exec.ChildId], find_members: fn() -> List<Descendan
   }
 }
 
-fn reap_if_ended(child: exec.ChildId) -> Bool {
-  if not Exec.has_ended(child) { return false }
-  Exec.defer_reaping(child, false)
-  _ = exec.wait_for_end(child)
-  true
-}
+fn reap_if_ended(child: exec.ChildId) -> Bool { exits.reap(child) is not :timed_out }
 
 // Leaves out the time for which the profiler is paused. Nothing reads the processes' output then,
 // so they may be blocked.

@@ -1,10 +1,11 @@
-import exec { FakeExec, FakeStreams, Orphan, Scripts }
+import exec { FakeChildren, FakeExec, FakeStreams, Orphan, Script, Scripts }
 import sim
-import unix { FakeProcess }
+import unix { Children, FakeProcess }
 import ./fake_machine
 
 with Exec, Scripts = FakeExec.new(),
   Net = FakeStreams.new(),
+  Children = FakeChildren.new(),
   Process, ProcessControl = FakeProcess.new(),
   Fs, Disk, FileInfo, FileControl = fake_machine.disk_with_proc(),
   Launched = process.Launches()
@@ -60,4 +61,32 @@ test "whenever a leftover turns up, it has two seconds between SIGTERM and SIGKI
       }
     }),
   )
+}
+
+// Who's in a group that has a reaped service's pid for its id.
+type Occupant = its_worker | later_child | stranger | strangers_worker
+
+test "a reaped service's group gets SIGTERM, but nothing that has its pid since" {
+  Exec.register("mount", Script {})
+  :started(started) = exec.start("mount", exec.Start { group: :new_group }) else panic("it runs")
+  child = Launched.keep_child(started)
+  group = Exec.pid(child)
+  expect exits.wait_for(child) and exits.reap(child) is :exited(0)
+
+  occupant = each(Occupant.all)
+  (pid, parent) = match occupant {
+    :its_worker => (77, Process.pid())
+    :later_child => (group, Process.pid())
+    :stranger => (group, 1)
+    :strangers_worker => (77, 1)
+  }
+
+  Process.live_pids.push(pid)
+  Fs.files["/proc/{pid}/stat"] = fake_machine.stat(pid, parent, group).bytes
+  Fs.files["/proc/{Process.pid()}/stat"] = fake_machine.stat(Process.pid(), 1, group: 7).bytes
+  stop_groups()
+  to_groups = ProcessControl.signal_group.calls.map(call => "{call.args.what} -{call.args.group}")
+  to_others = ProcessControl.signal_exact.calls.map(call => "{call.args.what} {call.args.pid}")
+  expect (to_groups + to_others).join(", ")
+    == if occupant is :its_worker { "term -{group}, kill 77" } else { "" }
 }

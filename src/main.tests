@@ -111,7 +111,7 @@ test "a panic during a start stops its services as usual, and leaves no report a
     expect profiler.wait_for_exit(1m) == 1
     expect profiler.stdout() == "" and profiler.stderr().contains("the start was abandoned")
     expect Exec.orphans.is_empty()
-    expect Exec.signals.count(signal => signal == :term) == 5  // The services and the daemon.
+    expect Exec.signals.count(signal => signal == :term) == 4  // Three services and the daemon.
   })
 }
 

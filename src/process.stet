@@ -5,11 +5,13 @@ import sockets
 import system
 import tasks
 import ./breakdown { Breakdown, added_up }
+import ./descendants { Pid }
+import ./exits
 import ./holdups
 import ./notify { NotifySocket }
 import ./output { Output }
 import ./plan { Name, Service }
-import ./recorder { Recorder }
+import ./recorder { Recorder, Sample }
 import ./threads
 import ./turns
 import ./warnings { Warned }
@@ -57,16 +59,31 @@ pub type ServiceProcess {
   child: exec.ChildId,
   output: Output,
   launched_at: MonotonicTime,
+  early_end: EarlyEnd? = none,
 }
+
+// What's kept of a process that was reaped before its service counted as ready.
+data EarlyEnd { ending: exec.StopResult, last_sample: Sample }
+
+// The process group that a command was launched in. Its id outlasts its leader's pid.
+pub data Group { id: Pid, leader: exec.ChildId }
 
 // Owns a start's processes and their sockets until its cleanup is over. Dropping a Child, as a
 // panic would, kills its whole group and closes the pipe that its daemons print to.
-pub shared port Launched = Launches { keep_socket, keep_child, add, children, processes }
+pub shared port Launched = Launches {
+  keep_socket,
+  keep_child,
+  add,
+  children,
+  processes,
+  take_groups,
+}
 
 pub type Launches {
   kept_sockets: List<NotifySocket> = [],
   kept_children: List<exec.Child> = [],
   added: List<ServiceProcess> = [],
+  groups: List<Group> = [],
 }
 
 pub fn Launches.new() -> Launches { Launches {} }
@@ -79,6 +96,7 @@ fn Launches.keep_socket(edit self, take opened: NotifySocket) -> Signal {
 
 fn Launches.keep_child(edit self, take child: exec.Child) -> exec.ChildId {
   id = child.id()
+  @groups.push(Group { id: Exec.pid(id), leader: id })
   @kept_children.push(child)
   id
 }
@@ -86,6 +104,9 @@ fn Launches.keep_child(edit self, take child: exec.Child) -> exec.ChildId {
 fn Launches.add(edit self, take running: ServiceProcess) { @added.push(running) }
 fn Launches.children(self) -> List<exec.ChildId> { @kept_children.map(child => child.id()) }
 fn Launches.processes(self) -> List<ServiceProcess> { @added }
+
+// Returns each group once, so that `reset`'s isn't stopped again.
+fn Launches.take_groups(edit self) -> List<Group> { replace(edit @groups, []) }
 
 pub fn launch(service: Service) -> ServiceProcess {
   claim before launch_now(launched) { launched == service }
@@ -130,6 +151,8 @@ fn launch_now(service: Service) -> ServiceProcess {
     :failed(cause) => fail NotReady { service: service.name, reason: :not_launched(cause) }
   }
 
+  // This keeps the process in /proc after it exits, until `exits.reap`.
+  Exec.defer_reaping(child, true)
   pipe = Exec.stream(child, :output) else panic("the output is a pipe")
   running = ServiceProcess { name: service.name, signal, child, output: Output(pipe), launched_at }
   Launched.add(copy running)
@@ -152,8 +175,6 @@ pub fn ServiceProcess.profile(edit self, released_at: MonotonicTime, timing: Tim
     added_up(result.startup) == (result.at - released_at).micros()
   }
 
-  // This keeps the process in /proc after it exits.
-  Exec.defer_reaping(@child, true)
   var recording = Recorder(timing.interval.micros())
   deadline = @launched_at + timing.timeout
   loop {
@@ -162,7 +183,7 @@ pub fn ServiceProcess.profile(edit self, released_at: MonotonicTime, timing: Tim
     if tasks.is_canceled() { fail @not_ready(:interrupted) }
     now = Clock.monotonic()
     age = now - @launched_at
-    sample = threads.sample(Exec.pid(@child)) catch e { fail @not_ready(:not_sampled(e)) }
+    sample = @sample()
     if is_ready {
       startup = recording.finish(age.micros(), sample, (now - released_at).micros())
       return Ready { at: now, startup }
@@ -173,35 +194,51 @@ pub fn ServiceProcess.profile(edit self, released_at: MonotonicTime, timing: Tim
   }
 }
 
+fn ServiceProcess.sample(self) -> Sample {
+  if @early_end is some(end) { return end.last_sample }
+  threads.sample(Exec.pid(@child)) catch e { fail @not_ready(:not_sampled(e)) }
+}
+
 // Returns true as soon as the service is ready, or false at the deadline or when a sample is due.
 // Fails if its process has ended without being ready.
 fn ServiceProcess.becomes_ready(edit self, interval: Duration, deadline: MonotonicTime) -> Bool {
   claim if succeeds and result {
     ServiceProcess.hears_announcement returned true
-      or (@signal is :exit and exec.wait_for_end returned :exited(0))
+      or (@signal is :exit and exits.reap returned :exited(0))
   }
 
   child = @child
-  (has_announced, ending, _) = tasks.limit_waits(deadline - Clock.monotonic(), () => {
+  (has_announced, has_ended, _) = tasks.limit_waits(deadline - Clock.monotonic(), () => {
     tasks.race(
       () => @hears_announcement(),
-      () => exec.wait_for_end(child),
+      () => exits.wait_for(child),
       () => wait_for_sample(interval),
     )
   })
 
   if has_announced { return true }
+  if not has_ended { return false }
 
+  ending = @reap_early()
   reason: Reason = match ending {
     :timed_out => return false
     :exited(0) if @signal is :exit => return true
     :exited(code) => :exited(code)
     :killed(signal) => :killed(signal)
-    :gone => panic("the process isn't reaped until it's stopped")
+    :gone => panic("nothing else reaps a service that isn't ready")
   }
 
   if tasks.limit_waits(read_after_exit, () => @hears_announcement()) { return true }
   fail @not_ready(reason)
+}
+
+fn ServiceProcess.reap_early(edit self) -> exec.StopResult {
+  claim if succeeds and result is :exited(0) { exits.reap returned :exited(0) }
+
+  last_sample = @sample()
+  ending = exits.reap(@child)
+  if ending is not :timed_out { @early_end = EarlyEnd { ending, last_sample } }
+  ending
 }
 
 // Launches go first, since a round of samples between each two would make the last ones very late.
@@ -224,30 +261,22 @@ fn ServiceProcess.drain(edit self) {
   while @hears_announcement() and tasks.yield_now() {}
 }
 
-// Keeps reading from a service that's ready, until the task is canceled.
+// Keeps reading from a service that's ready, and reaps it if it ends, until the task is canceled.
 // A crash meanwhile leaves its own startup valid, but may change the others', so it's logged.
 pub fn ServiceProcess.keep_listening(edit self) {
   child = @child
   name = copy @name
-  had_ended = Exec.has_ended(child)
+  if @early_end is some(end) { warn_if_failed(name, end.ending) }
   _ = tasks.all(
     () => @drain(),
     () => {
-      if fails_by_itself(child, had_ended) { Warned.warn_of_failure(name) }
+      if exits.wait_for(child) { warn_if_failed(name, exits.reap(child)) }
     },
   )
 }
 
-// Waits for the process to end. An end that comes after a cancel doesn't count, since it may be
-// because another service was stopped.
-fn fails_by_itself(child: exec.ChildId, had_ended: Bool) -> Bool {
-  ending = if had_ended {
-    as_cleanup(() => exec.wait_for_end(child))
-  } else {
-    exec.wait_for_end(child)
-  }
-
-  ending is not :exited(0) | :timed_out and (had_ended or not tasks.is_canceled())
+fn warn_if_failed(service: Name, ending: exec.StopResult) {
+  if ending is not :exited(0) | :timed_out | :gone { Warned.warn_of_failure(service) }
 }
 
 // Runs `work`, and meanwhile reads from the processes that were launched before it.

@@ -1,6 +1,6 @@
-import exec { FakeExec, FakeStreams, Script, Scripts }
+import exec { FakeChildren, FakeExec, FakeStreams, Script, Scripts }
 import sim
-import unix { FakeProcess }
+import unix { Children, FakeProcess }
 import ./fake_machine
 import ./plan { Service }
 import ./process { Launched, Launches }
@@ -8,6 +8,7 @@ import ./timeline { Prerequisites, Timeline }
 
 with Exec, Scripts = FakeExec.new(),
   Net = FakeStreams.new(),
+  Children = FakeChildren.new(),
   Process, ProcessControl = FakeProcess.new(),
   Fs, Disk, FileInfo, FileControl = fake_machine.disk_with_proc()
 
@@ -75,7 +76,7 @@ test "a failed service stops the others, and what needs it is never launched" {
   }
 
   expect launched() == "bus maps radio"
-  expect Exec.signals.count(signal => signal == :term) == 3
+  expect Exec.signals.count(signal => signal == :term) == 2
 }
 
 test "the service that timed out is named, even if another fails while it's being stopped" {
