@@ -332,6 +332,63 @@ test "a long interval, a slow service, or a pause during reset or the cleanup is
   })
 }
 
+const last_ready_at = 195ms
+type MsOfWatch = Int where 0 <= it <= 100
+
+test "any service that fails within 100 ms of the last ready signal gets a warning, which is saved" (
+  ms: MsOfWatch,
+) {
+  (name, startup, ready_at): (Str, Duration, Duration) =
+    each(("bus", 32ms, 32ms), ("dashboard", 51ms, 155ms), ("radio", 163ms, last_ready_at))
+  lifetime = last_ready_at - ready_at + 1ms * ms
+  with_scooter(() => {
+    Exec.register_once(name, Script {
+      code: 1,
+      steps: [:sleep(startup), :stdout("up"), :sleep(lifetime), :stdout("x".repeat(70_000))],
+    })
+
+    expected = CommandResult {
+      stdout: scooter_report,
+      stderr: "whylate: warning: {name} failed after it was ready\n",
+    }
+
+    expect run_command("scooter.json --save boot.json") == expected
+    expect run_command("--replay boot.json") == expected
+  })
+}
+
+test "the cleanup waits 100 ms after the last ready signal, or until every service has ended" {
+  lifetime = each(0ms, 30ms, 102ms, 1h)
+  with_scooter(() => {
+    Exec.register("bus", Script { steps: [:sleep(32ms), :stdout("up")] })
+    Exec.register("dashboard", Script { steps: [:stdout("up")] })
+    Exec.register("radio", Script { steps: [:sleep(163ms), :stdout("up"), :sleep(lifetime)] })
+    profiler = start_command("scooter.json -n 1")
+    _ = tasks.sleep(1ms)
+    Exec.orphans.push(Orphan { pid: 11, is_running: true })
+    _ = tasks.sleep(last_ready_at + min(lifetime, 100ms) - 2ms)
+    expect Exec.signals.is_empty()
+    _ = tasks.sleep(2ms)
+    expect Exec.signals.has(:term)
+    expect profiler.wait_for_exit(1m) == 0 and profiler.stderr() == ""
+  })
+}
+
+test "a pause after the last ready signal isn't a hold-up, and doesn't hide a failure" {
+  with_scooter(() => {
+    Exec.register_once("radio", Script {
+      code: 1,
+      steps: [:sleep(163ms), :stdout("up"), :sleep(50ms)],
+    })
+
+    profiler = start_command("scooter.json")
+    _ = tasks.sleep(last_ready_at + 10ms)
+    pause_profiler(1s)
+    expect profiler.wait_for_exit(1m) == 0 and profiler.stdout() == scooter_report
+    expect profiler.stderr() == "whylate: warning: radio failed after it was ready\n"
+  })
+}
+
 // Startups are drawn from two lengths, so that the report has ties to break.
 data DrawnRun { is_slow: Bool, fails_after_ms: u8? }
 
