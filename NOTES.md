@@ -60,8 +60,8 @@ None.
   unexplained, unless the thread is known to have stayed in one wait.
 - The first service or `reset` that fails ends the run with no report, and the last 2 KB of its
   output are shown. Output is otherwise dropped.
-- A service that fails after it was ready, and before the start is over, gets a warning. The start
-  still counts.
+- A pause during the 100 ms after the last ready signal changes no time, so it gets no hold-up
+  warning. A service that has failed by the end of that pause gets its own.
 - A service's own process is reaped as soon as it exits, so an `"exit"` service is gone before
   anything that follows it is launched. What's left in its group runs on until the cleanup.
 - A service's orphans become the profiler's children, and each is reaped as soon as it exits.

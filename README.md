@@ -79,6 +79,11 @@ to flush the TEXT that it prints. `systemd-notify` needs `--no-block`. An announ
 until 100 ms after the service's own process exits, so run a forking daemon in the foreground, or
 list it as `"exit"`.
 
+TEXT also matches inside a word, so `"ready"` is found in "Address already in use". A service that
+fails after it was ready gets a warning, and the start still counts. But failures are only watched
+for until 100 ms after the last service is ready, so a later crash goes unmentioned. That wait is in
+no reported time, and ends early once every service's own process has ended.
+
 However a start ends, every process in a service's process group gets SIGTERM, and up to two seconds
 before SIGKILL. Then so does any daemon that has left its group, including one from `reset`.
 

@@ -26,14 +26,18 @@ fn Beats.has_long_gap(self) -> Bool { @longest_gap > max_gap }
 // of that can keep the timer below waiting.
 pub fn beat() { Pulse.add(since_boot()) }
 
-// Runs `measure`, and then warns if the profiler was held up during it, even if it failed.
-pub fn while_watching<R: Any, E>(start_number: Int, measure: fn() -> R fails E) -> R {
+// Runs `work`, and notes whether the profiler was held up during it.
+pub fn while_watching<R: Any, E>(work: fn() -> R fails E) -> R {
   Pulse.restart(since_boot())
-  tasks.cancel_when(measure, () => {
+  tasks.cancel_when(work, () => {
     while tasks.sleep(idle_beat_interval) is :woke { beat() }
-    beat()  // The start may have ended as soon as a hold-up did.
-    if Pulse.has_long_gap() { Warned.warn_of_hold_up(start_number) }
+    beat()  // The work may have ended as soon as a hold-up did.
   })
+}
+
+// Warns if the profiler was held up during the work that was last watched.
+pub fn warn_if_any(start_number: Int) {
+  if Pulse.has_long_gap() { Warned.warn_of_hold_up(start_number) }
 }
 
 // Unlike `Clock.monotonic`, this goes on while the whole machine is suspended.

@@ -7,7 +7,8 @@ with Process, ProcessControl = FakeProcess.new(), Pulse = Beats(), Warned = Warn
 fn is_warned_of(measure: fn()) -> Bool {
   sim.set_max_delay(0ms)
   earlier = Log.line.calls.size
-  while_watching(1, measure)
+  while_watching(measure)
+  warn_if_any(1)
   Log.line.calls.size > earlier
 }
 

@@ -19,6 +19,9 @@ import ./warnings { Warned }
 // How long to go on reading after an exit, for a ready signal that was sent just before it.
 const read_after_exit = 100ms
 
+// How long after the last ready signal a service's failure still gets a warning.
+const watch_after_start = 100ms
+
 pub data Timing { interval: Duration, timeout: Duration }
 
 pub data Ready { at: MonotonicTime, startup: Breakdown }
@@ -267,12 +270,21 @@ pub fn ServiceProcess.keep_listening(edit self) {
   child = @child
   name = copy @name
   if @early_end is some(end) { warn_if_failed(name, end.ending) }
-  _ = tasks.all(
-    () => @drain(),
-    () => {
-      if exits.wait_for(child) { warn_if_failed(name, exits.reap(child)) }
-    },
-  )
+  _ = tasks.all(() => @drain(), () => watch_for_failure(name, child))
+}
+
+// Gives the services a moment to fail once all are ready, unless they've all ended.
+pub fn watch_for_late_failures() {
+  running = Launched.processes().filter(each => not exits.is_reaped(each.child))
+  while_draining(() => tasks.limit_waits(watch_after_start, () => {
+    tasks.each_index(running.size, at => watch_for_failure(running[at].name, running[at].child))
+  }))
+}
+
+// This looks even if the wait was cut short, since a hold-up may have kept it from seeing the end.
+fn watch_for_failure(service: Name, child: exec.ChildId) {
+  _ = exits.wait_for(child)
+  warn_if_failed(service, exits.reap(child))
 }
 
 fn warn_if_failed(service: Name, ending: exec.StopResult) {

@@ -65,12 +65,17 @@ pub fn measure(plan: Plan, timing: Timing, number: Int) -> Measurement {
     if plan.reset is some(command) { run_reset(command, timing) }
 
     // `reset` may have left a daemon that prints.
-    startups = process.while_draining(() => holdups.while_watching(number, () => {
+    startups = process.while_draining(() => holdups.while_watching(() => {
       with Progress = ReadyTimes { began_at: Clock.monotonic(), count: plan.services.size } {
         tasks.map_index(plan.services.size, service => run_service(plan, service, timing))
       }
-    }))
+    })) catch e {
+      holdups.warn_if_any(number)
+      fail e
+    }
 
+    process.watch_for_late_failures()
+    holdups.warn_if_any(number)
     Measurement { startups, warnings: Warned.so_far() }
   }
 }
