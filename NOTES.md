@@ -32,6 +32,7 @@ None.
 14. `--median` never changes a chain, a goal's verdict, a warning, the exit code or what's saved.
 15. No service waits longer, or fails, because the profiler keeps one that has exited looking alive.
     An unrelated process that's later given its pid is never signalled.
+16. A service that announced within its timeout is never said to have timed out.
 
 ## Other rules
 - A service announces readiness in one of three ways: systemd's `READY=1` message, a text that it
@@ -58,6 +59,9 @@ None.
   launches, but sampling waits until the launches that are due are over.
 - If the profiler goes over two intervals without a sample, blocked time in the excess is
   unexplained, unless the thread is known to have stayed in one wait.
+- When a timeout is up, or the 100 ms after an exit, all that has arrived is still read. So an
+  announcement that was late counts too, if it came during a hold-up. Time for which the machine is
+  suspended doesn't count toward a timeout at all. A hold-up during `reset` gets no warning.
 - The first service or `reset` that fails ends the run with no report, and the last 2 KB of its
   output are shown. Output is otherwise dropped.
 - A pause during the 100 ms after the last ready signal changes no time, so it gets no hold-up

@@ -180,6 +180,9 @@ unmentioned, though they can skew the times and the chain too.
 
     whylate: warning: the profiler was held up during start 1, so that start's times and chain may be wrong
 
+Only half a second of each hold-up counts toward the `--timeout` of a service or of `reset`. An
+announcement that was made in time counts, however late the profiler reads it.
+
 ## What's proved
 Of the figures that the report is printed from, with or without `--median`, whatever was measured:
 - A service's categories, with unexplained time, add up exactly to its startup time: in each start,

@@ -7,6 +7,7 @@ import tasks
 import unix
 import ./descendants { Descendant }
 import ./exits
+import ./holdups { Stopwatch }
 import ./process { Group, Launched }
 
 // How long a process has to clean up, between SIGTERM and SIGKILL.
@@ -21,7 +22,6 @@ const give_up_after = last_sigterm + grace * 2
 pub const longest_cleanup = grace * 2 + give_up_after
 
 const poll_interval = 5ms
-const longest_poll = 500ms  // If one takes longer, the profiler is taken to have been paused.
 
 pub type CleanupError = untracked(system.FsError) | still_running(pid: Int)
 
@@ -119,28 +119,11 @@ fn wait_for_groups(leaders: [exec.ChildId], find_members: fn() -> List<Descendan
     }
 
     if watch.elapsed >= grace { return false }
-    watch.wait_for_poll()
+    watch.sleep(poll_interval)
   }
 }
 
 fn reap_if_ended(child: exec.ChildId) -> Bool { exits.reap(child) is not :timed_out }
-
-// Leaves out the time for which the profiler is paused. Nothing reads the processes' output then,
-// so they may be blocked.
-type Stopwatch { read_at: MonotonicTime, elapsed: Duration = 0s }
-
-fn Stopwatch.start() -> Stopwatch { Stopwatch { read_at: Clock.monotonic() } }
-
-fn Stopwatch.wait_for_poll(edit self) {
-  _ = tasks.sleep(poll_interval)
-  @update()
-}
-
-fn Stopwatch.update(edit self) {
-  now = Clock.monotonic()
-  @elapsed += min(now - @read_at, longest_poll)
-  @read_at = now
-}
 
 // Runs `work` to its end even after Ctrl-C, and lets the processes print meanwhile.
 fn while_stopping<E>(work: fn() fails E) {
@@ -174,7 +157,7 @@ fn Leftovers.stop_orphans(self) {
       if is_due { _ = Exec.signal_adopted(pid, :kill) }
     }
 
-    watch.wait_for_poll()
+    watch.sleep(poll_interval)
   }
 
   while Exec.reap() is :exited(_, _) | :killed(_, _) {}

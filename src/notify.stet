@@ -4,6 +4,9 @@ import sockets
 
 const max_message_bytes = 65536
 
+// This is many times what a socket holds, so only a flood that's still going reaches it.
+const max_unread_messages = 4096
+
 // Each launch has a socket of its own, so any process of the service can send the message, and one
 // that's left over from an earlier start can't.
 pub type NotifySocket { pub readonly socket: net.Socket, pub readonly address: Text }
@@ -31,6 +34,17 @@ pub fn receive_ready(socket: net.Socket) -> Bool {
       :failed(_) | :malformed => panic("a bound Unix datagram socket can always receive")
     }
   }
+}
+
+// Like `receive_ready`, for the messages that have already arrived.
+pub fn finds_unread_ready(socket: net.Socket) -> Bool {
+  for _ in 0..max_unread_messages {
+    var message = List<u8>()
+    if Udp.receive_now(socket, edit message, max_message_bytes) is not :ok(_, _) { break }
+    if says_ready(message) { return true }
+  }
+
+  false
 }
 
 fn says_ready(message: [u8]) -> Bool { message.split('\n').any(line => line == "READY=1") }

@@ -62,6 +62,7 @@ pub type ServiceProcess {
   child: exec.ChildId,
   output: Output,
   launched_at: MonotonicTime,
+  counted_at_launch: Duration,  // From `holdups.counted_time`.
   early_end: EarlyEnd? = none,
 }
 
@@ -120,7 +121,6 @@ pub fn launch(service: Service) -> ServiceProcess {
 }
 
 fn launch_now(service: Service) -> ServiceProcess {
-  holdups.beat()
   signal: Signal = match service.ready {
     :notify => Launched.keep_socket(NotifySocket.open() catch e {
       fail NotReady { service: service.name, reason: :no_socket(e) }
@@ -145,6 +145,7 @@ fn launch_now(service: Service) -> ServiceProcess {
   }
 
   command = exec.any_program(service.command[0], service.command[1..])
+  counted_at_launch = holdups.counted_time()
   launched_at = Clock.monotonic()
 
   // A cancel during the launch would kill the process with no SIGTERM.
@@ -157,7 +158,15 @@ fn launch_now(service: Service) -> ServiceProcess {
   // This keeps the process in /proc after it exits, until `exits.reap`.
   Exec.defer_reaping(child, true)
   pipe = Exec.stream(child, :output) else panic("the output is a pipe")
-  running = ServiceProcess { name: service.name, signal, child, output: Output(pipe), launched_at }
+  running = ServiceProcess {
+    name: service.name,
+    signal,
+    child,
+    output: Output(pipe),
+    launched_at,
+    counted_at_launch,
+  }
+
   Launched.add(copy running)
   running
 }
@@ -179,9 +188,11 @@ pub fn ServiceProcess.profile(edit self, released_at: MonotonicTime, timing: Tim
   }
 
   var recording = Recorder(timing.interval.micros())
-  deadline = @launched_at + timing.timeout
+  deadline = @counted_at_launch + timing.timeout
   loop {
-    is_ready = @becomes_ready(timing.interval, deadline)
+    // This is read first, so that a service only times out after a look that began too late.
+    time_left = deadline - holdups.counted_time()
+    is_ready = @becomes_ready(timing.interval, time_left)
     holdups.beat()
     if tasks.is_canceled() { fail @not_ready(:interrupted) }
     now = Clock.monotonic()
@@ -192,7 +203,7 @@ pub fn ServiceProcess.profile(edit self, released_at: MonotonicTime, timing: Tim
       return Ready { at: now, startup }
     }
 
-    if now >= deadline { fail @not_ready(:timed_out(timing.timeout)) }
+    if time_left <= 0s { fail @not_ready(:timed_out(timing.timeout)) }
     recording.add(age.micros(), sample)
   }
 }
@@ -202,16 +213,18 @@ fn ServiceProcess.sample(self) -> Sample {
   threads.sample(Exec.pid(@child)) catch e { fail @not_ready(:not_sampled(e)) }
 }
 
-// Returns true as soon as the service is ready, or false at the deadline or when a sample is due.
-// Fails if its process has ended without being ready.
-fn ServiceProcess.becomes_ready(edit self, interval: Duration, deadline: MonotonicTime) -> Bool {
+// Returns true as soon as the service is ready, or false when time is up or a sample is due. With
+// no time left, it still reads all that has arrived. Fails if the process ended without being
+// ready.
+fn ServiceProcess.becomes_ready(edit self, interval: Duration, time_left: Duration) -> Bool {
   claim if succeeds and result {
     ServiceProcess.hears_announcement returned true
+      or ServiceProcess.finds_unread_announcement returned true
       or (@signal is :exit and exits.reap returned :exited(0))
   }
 
   child = @child
-  (has_announced, has_ended, _) = tasks.limit_waits(deadline - Clock.monotonic(), () => {
+  (has_announced, has_ended, _) = tasks.limit_waits(time_left, () => {
     tasks.race(
       () => @hears_announcement(),
       () => exits.wait_for(child),
@@ -219,7 +232,7 @@ fn ServiceProcess.becomes_ready(edit self, interval: Duration, deadline: Monoton
     )
   })
 
-  if has_announced { return true }
+  if has_announced or (time_left <= 0s and @finds_unread_announcement()) { return true }
   if not has_ended { return false }
 
   ending = @reap_early()
@@ -232,6 +245,7 @@ fn ServiceProcess.becomes_ready(edit self, interval: Duration, deadline: Monoton
   }
 
   if tasks.limit_waits(read_after_exit, () => @hears_announcement()) { return true }
+  if @finds_unread_announcement() { return true }
   fail @not_ready(reason)
 }
 
@@ -256,6 +270,15 @@ fn ServiceProcess.hears_announcement(edit self) -> Bool {
       tasks.race(() => @output.read_until(none), () => notify.receive_ready(socket)).1
     :exit => @output.read_until(none)
     :prints(marker) => @output.read_until(marker)
+  }
+}
+
+// Reads what has already arrived, without waiting. A wait whose time ran out may have left some.
+fn ServiceProcess.finds_unread_announcement(edit self) -> Bool {
+  match @signal {
+    :notify(socket, _) => notify.finds_unread_ready(socket)
+    :exit => false
+    :prints(marker) => @output.finds_unread(marker)
   }
 }
 

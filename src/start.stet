@@ -62,7 +62,7 @@ pub fn measure(plan: Plan, timing: Timing, number: Int) -> Measurement {
   }
 
   with Turns = semaphore.Semaphore.new(1), Pulse = Beats(), Warned = Warnings {} {
-    if plan.reset is some(command) { run_reset(command, timing) }
+    if plan.reset is some(command) { holdups.while_watching(() => run_reset(command, timing)) }
 
     // `reset` may have left a daemon that prints.
     startups = process.while_draining(() => holdups.while_watching(() => {
