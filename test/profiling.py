@@ -30,7 +30,7 @@ def run(services, *options, files={}, reset=None):
         (folder / name).write_text(text)
     command = [os.environ["PROGRAM"], "services.json", *options]
     began_at = time.monotonic()
-    ended = subprocess.run(command, cwd=folder, capture_output=True, text=True)
+    ended = subprocess.run(command, cwd=folder, capture_output=True, text=True, timeout=120)
     return Run(ended.returncode, ended.stdout, ended.stderr, time.monotonic() - began_at, folder)
 
 
