@@ -76,6 +76,8 @@ None.
   the SIGTERM. Each gets SIGTERM along with its descendants, and two seconds of its own.
 - A paused process gets SIGCONT after its SIGTERM. Output is read until the cleanup is over. If the
   profiler is paused meanwhile, at most half a second of that counts toward the two seconds.
+- The profiler is the tracer of a child that calls `ptrace(PTRACE_TRACEME)`, and never resumes it. So
+  that process stops at its next signal, even SIGTERM, and is killed when its two seconds are up.
 - `reset`'s group is stopped in the same way before the services are launched. It may leave a daemon
   outside that group, or a process that began after the SIGTERM, running until that start ends.
 - A start that's held up gets its warning even if it fails. A suspended machine counts as a hold-up,

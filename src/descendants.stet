@@ -1,5 +1,6 @@
 // Finds the processes below others, from /proc, and signals them.
 import io
+import tasks
 import unix
 
 pub type Pid = Int where it > 1
@@ -23,6 +24,17 @@ pub fn families(roots: [Int]) -> List<Descendant> {
   }
 
   found
+}
+
+// Returns the process if it's running, even in a canceled task.
+pub fn find(pid: Int) -> Descendant? {
+  valid = try Pid.of(pid)
+  tasks.uncanceled(forever, () => read(valid))
+}
+
+pub fn find_paused(pid: Int) -> Descendant? {
+  found = try find(pid)
+  if found.is_paused { found } else { none }
 }
 
 // Whether it's still running, and hasn't changed its group.
@@ -73,6 +85,6 @@ fn parse(pid: Pid, stat: [u8]) -> Descendant? {
     parent: try parent.to_int(),
     group: try group.to_int(),
     start_time: try start_time.to_int(),
-    is_paused: state == "T",
+    is_paused: state == "T" or state == "t",  // The second is for a tracer.
   }
 }

@@ -1,10 +1,22 @@
 // Notices that a launched process has ended, and reaps it. Until then it can still be sampled, but
 // it also looks alive to the other services.
+//
+// A child that calls ptrace(PTRACE_TRACEME) stops for good at its next signal. From then on,
+// `Exec.has_ended` and `Exec.wait_without_reaping` say that it has ended, so /proc has to confirm
+// it.
 import exec
+import tasks
+import unix
+import ./descendants
+
+// A process that has ended gives its status at once. This is for one that only seems to have.
+const longest_reap = 100ms
 
 // Returns true once the process has ended, or false if the wait is cut short. It isn't reaped.
 pub fn wait_for(child: exec.ChildId) -> Bool {
-  Exec.has_ended(child) or Exec.wait_without_reaping(child) is :exited
+  if not Exec.has_ended(child) and Exec.wait_without_reaping(child) is not :exited { return false }
+  traced = descendants.find_paused(Exec.pid(child)) else return true
+  ProcessControl.wait_for_exit(traced.pid, traced.start_time) is :exited
 }
 
 // Reaps the process if it has ended, and says how it did. That's `:timed_out` if it's still
@@ -12,9 +24,24 @@ pub fn wait_for(child: exec.ChildId) -> Bool {
 pub fn reap(child: exec.ChildId) -> exec.StopResult {
   claim if result is :exited(0) { exec.wait_for_end returned :exited(0) }
 
-  if not Exec.has_ended(child) { return :timed_out }
+  if not Exec.has_ended(child) or descendants.find_paused(Exec.pid(child)) is not none {
+    return :timed_out
+  }
+
   Exec.defer_reaping(child, false)
-  as_cleanup(() => exec.wait_for_end(child))
+  ending = tasks.uncanceled(longest_reap, () => exec.wait_for_end(child))
+  if ending is :timed_out { Exec.defer_reaping(child, true) }
+  ending
+}
+
+// Waits for the process to end, and reaps it. This looks even if the wait was cut short, since a
+// hold-up may have kept it from seeing the end.
+pub fn wait_and_reap(child: exec.ChildId) -> exec.StopResult {
+  loop {
+    has_ended = wait_for(child)
+    ending = reap(child)
+    if ending is not :timed_out or not has_ended or tasks.is_canceled() { return ending }
+  }
 }
 
 pub fn is_reaped(child: exec.ChildId) -> Bool { Exec.pid(child) == 0 }

@@ -22,6 +22,7 @@ const give_up_after = last_sigterm + grace * 2
 pub const longest_cleanup = grace * 2 + give_up_after
 
 const poll_interval = 5ms
+const max_reaped_at_once = 1000  // A flood of exits mustn't keep the profiler from its other work.
 
 pub type CleanupError = untracked(system.FsError) | still_running(pid: Int)
 
@@ -47,17 +48,28 @@ pub fn Leftovers.track() -> Leftovers {
 // Runs `work`, and meanwhile reaps each orphan that exits, as init would. A service may be waiting
 // for one to go.
 pub fn while_reaping<R: Owned, E>(work: fn() -> R fails E) -> R {
-  sockets.receive_signals([:chld], exits => tasks.cancel_when(work, () => {
-    while exits.next() is not none { _ = reap_orphans() }
+  sockets.receive_signals([:chld], signals => tasks.cancel_when(work, () => {
+    while signals.next() is not none { _ = reap_orphans() }
   }))
 }
 
-// Returns the pids that it reaped. `Exec.reap` would stop at a service that has exited. If one is
-// missed here, `stop_all` gets it.
+// Returns the pids of those that had exited, or were traced and had stopped. `Exec.reap` alone
+// would stop at a service that has done either. If one is missed here, `stop_all` gets it.
 fn reap_orphans() -> List<Int> {
   :ok(pids) = Exec.unreaped() else return []
-  for pid in pids {
-    if Exec.take_adopted(pid) is :ok(orphan) { _ = exec.wait_for_end(orphan) }
+  for pid in pids.filter(pid => descendants.find_paused(pid) is none) {
+    if Exec.take_adopted(pid) is :ok(orphan) { _ = exits.reap(orphan.id()) }
+  }
+
+  pids + reap_traced()
+}
+
+// Does what a tracer has to. A process can't finish exiting until its traced threads are reaped,
+// and `Exec.adopted` leaves out a traced orphan until its stop has been collected in the same way.
+fn reap_traced() -> List<Int> {
+  var pids = List<Int>()
+  while pids.size < max_reaped_at_once and Exec.reap() is :exited(pid, _) | :killed(pid, _) {
+    pids.push(pid)
   }
 
   pids
@@ -111,6 +123,8 @@ fn is_reused(group: Group) -> Bool { exits.is_reaped(group.leader) and Process.i
 fn wait_for_groups(leaders: [exec.ChildId], find_members: fn() -> List<Descendant>) -> Bool {
   var watch = Stopwatch.start(), members = List<Descendant>()
   loop {
+    _ = reap_traced()
+
     // A search is slow, so the next one waits until all that the last one found have gone.
     while members.last() is some(member) and not member.is_still_in_group() { _ = members.pop() }
     if leaders.count(reap_if_ended) == leaders.size and members.is_empty() {
@@ -159,8 +173,6 @@ fn Leftovers.stop_orphans(self) {
 
     watch.sleep(poll_interval)
   }
-
-  while Exec.reap() is :exited(_, _) | :killed(_, _) {}
 }
 
 // Sends SIGTERM to these orphans and to their descendants that haven't had it. Returns their pids.

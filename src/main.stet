@@ -5,6 +5,7 @@ import io
 import tasks
 import ./breakdown { Micros }
 import ./changes
+import ./exits
 import ./goal { Verdict }
 import ./leftovers { CleanupError, Leftovers }
 import ./plan { Plan }
@@ -129,6 +130,7 @@ fn explain(failure: NotReady) {
 
 fn main() -> u8 {
   claim never uses start.measure except [measure_and_clean_up]
+  claim never uses Exec.wait except [exits.reap]  // Any other wait could hang on a traced process.
   claim never uses summary.summarize except [run_live, replay]
   claim before Console.print(_) { summary.summarize returned _ }
   claim before report.render(shown) {

@@ -304,10 +304,8 @@ pub fn watch_for_late_failures() {
   }))
 }
 
-// This looks even if the wait was cut short, since a hold-up may have kept it from seeing the end.
 fn watch_for_failure(service: Name, child: exec.ChildId) {
-  _ = exits.wait_for(child)
-  warn_if_failed(service, exits.reap(child))
+  warn_if_failed(service, exits.wait_and_reap(child))
 }
 
 fn warn_if_failed(service: Name, ending: exec.StopResult) {
