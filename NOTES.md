@@ -33,6 +33,8 @@ None.
 15. No service waits longer, or fails, because the profiler keeps one that has exited looking alive.
     An unrelated process that's later given its pid is never signalled.
 16. A service that announced within its timeout is never said to have timed out.
+17. Every cleanup ends, and a service's own process is never killed by it without SIGTERM and time to
+    stop.
 
 ## Other rules
 - A service announces readiness in one of three ways: systemd's `READY=1` message, a text that it
@@ -72,6 +74,9 @@ None.
 - However a start ends, all the services' process groups get SIGTERM together. A process that had it
   gets SIGKILL two seconds later, even if its service has exited. The profiler goes on as soon as
   the groups are empty.
+- A service's own process that's in none of those groups gets a SIGTERM of its own at the same time.
+  The rest of the group that it joined count as daemons. One that leaves while it's being stopped may
+  have just missed its SIGTERM, so if it outlasts its two seconds, it gets its own and two more.
 - Then come the orphans that are left: daemons outside those groups, and processes that began after
   the SIGTERM. Each gets SIGTERM along with its descendants, and two seconds of its own.
 - A paused process gets SIGCONT after its SIGTERM. Output is read until the cleanup is over. If the

@@ -18,8 +18,9 @@ pub const grace = 2s
 const last_sigterm = grace * 2
 const give_up_after = last_sigterm + grace * 2
 
-// How long `stop_all` can take: a grace for the groups, one for them to die, and then the orphans'.
-pub const longest_cleanup = grace * 2 + give_up_after
+// How long `stop_all` can take: a grace for the groups, one for them to die, both again for a
+// service that has changed its group meanwhile, and then the orphans'.
+pub const longest_cleanup = grace * 4 + give_up_after
 
 const poll_interval = 5ms
 const max_reaped_at_once = 1000  // A flood of exits mustn't keep the profiler from its other work.
@@ -81,32 +82,58 @@ pub fn Leftovers.stop_all(self) {
   while_stopping(() => @stop_orphans())
 }
 
-// Stops the process group of each command that has been launched. It only kills the processes that
-// had the SIGTERM, and leaves any that began later for `stop_all`.
+// Stops each command that has been launched, and its process group. It only kills the processes
+// that had the SIGTERM, and leaves any that began later for `stop_all`.
 pub fn stop_groups() {
   groups = Launched.take_groups()
-  leaders = groups.map(group => group.leader)
   while_stopping(() => {
     asked = members_of(groups)
     occupied = Set.of(asked.map(member => member.group))
-    for group in groups {
-      if not exits.is_reaped(group.leader) {
-        _ = Exec.signal(group.leader, :term, group: true)
-      } else if occupied.has(group.id) and not is_reused(group) {
-        _ = ProcessControl.signal_group(group.id, :term)
-      }
-    }
-
+    in_use = groups.filter(group => not exits.is_reaped(group.leader) or occupied.has(group.id))
+    moved = with_leader_outside(in_use)
+    for group in in_use { ask_group(group) }
     for member in asked { member.resume() }
-    if wait_for_groups(leaders, () => members_of(groups)) { return }
+    for group in moved { ask_leader(group) }
+    if wait_for_groups(groups, () => members_of(groups)) { return }
 
-    for leader in leaders { _ = Exec.signal(leader, :kill, group: false) }
-    for member in asked {
-      if member.is_still_in_group() { member.signal(:kill) }
-    }
-
-    _ = wait_for_groups(leaders, () => asked.filter(member => member.is_still_in_group()))
+    // One that has moved since may have done so just in time to miss its group's SIGTERM.
+    moved_since = with_leader_outside(in_use).filter(group => not moved.has(group))
+    kill(groups.filter(group => not moved_since.has(group)), asked)
+    for group in moved_since { ask_leader(group) }
+    if not wait_for_groups(moved_since, () => []) { kill(moved_since, []) }
   })
+}
+
+// The groups whose leader is still there, but can't be seen in any of them.
+fn with_leader_outside(groups: [Group]) -> List<Group> {
+  ids = Set.of(groups.map(group => Int(group.id)))
+  groups.filter(group => {
+    not exits.is_reaped(group.leader)
+      and not (descendants.find(group.id) is some(leader) and ids.has(leader.group))
+  })
+}
+
+fn ask_group(group: Group) {
+  if not exits.is_reaped(group.leader) {
+    _ = Exec.signal(group.leader, :term, group: true)
+  } else if not is_reused(group) {
+    _ = ProcessControl.signal_group(group.id, :term)
+  }
+}
+
+fn ask_leader(group: Group) {
+  _ = Exec.signal(group.leader, :term, group: false)
+  if descendants.find(Exec.pid(group.leader)) is some(leader) { leader.resume() }
+}
+
+// Kills the groups' leaders, and those of the members that haven't left, and waits for them to go.
+fn kill(groups: [Group], members: [Descendant]) {
+  for group in groups { _ = Exec.signal(group.leader, :kill, group: false) }
+  for member in members {
+    if member.is_still_in_group() { member.signal(:kill) }
+  }
+
+  _ = wait_for_groups(groups, () => members.filter(member => member.is_still_in_group()))
 }
 
 fn members_of(groups: [Group]) -> List<Descendant> {
@@ -120,14 +147,14 @@ fn members_of(groups: [Group]) -> List<Descendant> {
 fn is_reused(group: Group) -> Bool { exits.is_reaped(group.leader) and Process.is_alive(group.id) }
 
 // Returns true once the leaders have ended and no member is found, or false after the grace.
-fn wait_for_groups(leaders: [exec.ChildId], find_members: fn() -> List<Descendant>) -> Bool {
+fn wait_for_groups(groups: [Group], find_members: fn() -> List<Descendant>) -> Bool {
   var watch = Stopwatch.start(), members = List<Descendant>()
   loop {
     _ = reap_traced()
 
     // A search is slow, so the next one waits until all that the last one found have gone.
     while members.last() is some(member) and not member.is_still_in_group() { _ = members.pop() }
-    if leaders.count(reap_if_ended) == leaders.size and members.is_empty() {
+    if groups.count(group => reap_if_ended(group.leader)) == groups.size and members.is_empty() {
       members = find_members()
       if members.is_empty() { return true }
     }

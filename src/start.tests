@@ -233,3 +233,25 @@ test "however many launches are due, a ready signal is timed within a few of the
     expect 0 <= ready_at - announced_at.micros() <= (launch_time * 4).micros()
   }
 }
+
+test "a service that may have just missed its group's SIGTERM gets its own before it's killed" {
+  sim.set_max_delay(0ms)
+  Exec.register("ui", Script { steps: [:stdout("up"), :sleep(24h)], ignores_signals: true })
+  services = Plan {
+    services: [Service { name: "ui", command: ["ui"], ready: :prints("up") }],
+    prerequisites: Prerequisites { needs: [[]], screen: 0 },
+  }
+
+  _ = tasks.all(
+    () => measure_and_stop(services, usual_timing),
+    () => {
+      _ = tasks.sleep(1s)
+      pid = 4_000_000
+      Fs.files["/proc/{pid}/stat"] = fake_machine.stat(pid, parent: 1, group: 7).bytes
+      _ = tasks.sleep(3099ms)
+      expect Exec.signals == [:term, :term]
+    },
+  )
+  expect Exec.signal.calls.map(call => (call.args.kind, call.args.group))
+    == [(:term, true), (:term, false), (:kill, false)]
+}
