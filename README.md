@@ -77,7 +77,8 @@ storage time than a real boot would.
 A command can't use the terminal, so sudo mustn't need a password. Its output is a pipe, so it has
 to flush the TEXT that it prints. `systemd-notify` needs `--no-block`. An announcement only counts
 until 100 ms after the service's own process exits, so run a forking daemon in the foreground, or
-list it as `"exit"`.
+list it as `"exit"`. Don't begin a command with `setsid`: it forks and exits at once, so the real
+service is neither sampled nor waited for.
 
 TEXT also matches inside a word, so `"ready"` is found in "Address already in use". A service that
 fails after it was ready gets a warning, and the start still counts. But failures are only watched
@@ -85,7 +86,8 @@ for until 100 ms after the last service is ready, so a later crash goes unmentio
 no reported time, and ends early once every service's own process has ended.
 
 However a start ends, every process in a service's process group gets SIGTERM, and up to two seconds
-before SIGKILL. Then so does any daemon that has left its group, including one from `reset`.
+before SIGKILL, as does the service's own process if it has joined another. Then so does any daemon
+that has left its group, including one from `reset`.
 
 The options are `--starts` (3), `--interval` between samples (5ms) and `--timeout` for each service
 (60s). The exit code is 1 if a start fails, 2 for a wrong option, list or recording, 3 for a missed
@@ -169,10 +171,13 @@ report. Saving over the list itself is refused.
 | sleep | waiting for a timer, a message, a child or another thread | samples |
 | unexplained | not launched yet, stopped, or in a wait that the samples missed | what's left |
 
-Only the main thread is sampled, so a wrapper script should `exec` its service. The profiler shares
-the machine too. On a small one, or with hundreds of services starting at once, raise `--interval`.
-Launches go one at a time, and a service's wait for its own counts toward its startup and its
-saving. So don't trust a chain whose services' time is mostly unexplained.
+Only the main thread is sampled, so a wrapper script should `exec` its service. Computing can also
+show as sleep if a program moves its work between threads, as Go programs do, or replaces itself by
+calling `exec` from another thread.
+
+The profiler shares the machine too. On a small one, or with hundreds of services starting at once,
+raise `--interval`. Launches go one at a time, and a service's wait for its own counts toward its
+startup and its saving. So don't trust a chain whose services' time is mostly unexplained.
 
 If the profiler is kept from running for over half a second at a stretch while it measures a start,
 as by Ctrl-Z, it says so on standard error. The start still counts. Shorter hold-ups may go
@@ -221,10 +226,12 @@ A replay runs no program.
 These are only tested, with fakes in src/ and real processes in test/:
 - Reading the JSON, refusing a cycle, and keeping each service once when the list is put in order.
 - Recognizing an announcement, hearing it promptly, and launching without delay.
-- Running `reset` before each start, untimed, and deciding that a service has timed out.
+- Running `reset` before each start, untimed, and deciding that a service has timed out, after a
+  hold-up too.
 - Naming the service that failed first, and warning of one that failed after it was ready.
 - Noticing that the profiler was held up, and warning of it.
-- Reaping orphans during a start, and reading from a service while it stops.
+- Reaping services and orphans as they exit, and sparing a process that's later given such a pid.
+- Reading from a service while it stops.
 - Reading the clock and /proc, and dividing blocked time into storage, sleep and unexplained.
 - Keeping a start's warnings, writing and reading a recording, and so that a replay prints the same
   report and warnings. Recognizing the list under another name.
@@ -235,6 +242,7 @@ These are only tested, with fakes in src/ and real processes in test/:
   service's categories move first to add up to its median startup.
 - How many starts met the goal, and that its table has no extra rows and no figure that's too high.
 - The order of the chains and the rows, and turning the figures into text.
-- That the cleanup gives each process SIGTERM and time to stop, unless they keep starting others.
+- That the cleanup gives each process SIGTERM and time to stop, whichever group it's in, unless they
+  keep starting others. That it ends, even if a process traces itself.
 - That it really stops every process, after a signal or a panic too. It doesn't run after
   SIGKILL, or another signal that the profiler can't catch, which NOTES.md lists.
