@@ -111,6 +111,45 @@ test "a replay prints the recording's report and warnings" {
   expect replay(scooter) == CommandResult { stdout: scooter_report, stderr: scooter_warnings }
 }
 
+test "of two tied prerequisites, the chain has the first in `after`, and neither saves anything" {
+  tied = `
+    {"list": {"screen": "ui", "services": [
+      {"name": "bus", "command": ["false"], "after": [], "ready": "exit"},
+      {"name": "maps", "command": ["false"], "after": [], "ready": "exit"},
+      {"name": "ui", "command": ["false"], "after": ["maps", "bus"], "ready": "exit"}
+    ]}, "starts": [{"times": {
+      "bus": {"sleep": 300000},
+      "maps": {"computing": 100000, "storage": 200000},
+      "ui": {"computing": 100000}
+    }}]}
+    `
+  expected = """
+    ui was ready after 400.0 ms.
+
+    Deciding chain in 1 of 1 start: maps -> ui
+
+    Where the time went (mean, in ms)
+    service  startup  computing  queueing  storage  sleep  unexplained
+    bus        300.0        0.0       0.0      0.0  300.0          0.0
+    maps       300.0      100.0       0.0    200.0    0.0          0.0
+    ui         100.0      100.0       0.0      0.0    0.0          0.0
+
+    Where to save (in ms; a saving is what the screen gains if that service alone takes no time)
+    service  on the chain  least slack  mean slack  mean saving
+    bus            0 of 1          0.0         0.0          0.0
+    maps           1 of 1          0.0         0.0          0.0
+    ui             1 of 1          0.0         0.0        100.0
+
+    Timeline (mean, in ms; # was on a reported chain)
+    service  ready at
+    bus         300.0  |------------------------------          |
+    maps        300.0  |##############################          |
+    ui          400.0  |                             ###########|
+
+    """
+  expect replay(tied) == CommandResult { stdout: expected }
+}
+
 test "a replay refuses the options of a live run, even with their default values" {
   option = each("--starts 3", "-n 1", "--interval 5ms", "--timeout 60s", "--save new.json")
   expect is_refusal(replay(scooter, option), "--replay can't be used with")
@@ -130,6 +169,19 @@ test "a wrong recording is refused" {
     (`"failed": ["telemetry"]`, `"failed": ["radio"]`, "start 3 names radio"),
   )
   expect is_refusal(replay(scooter.replace(right, wrong)), reason)
+}
+
+test "a later start that lacks a prerequisite's times is refused" {
+  incomplete = `
+    {"list": {"screen": "ui", "services": [
+      {"name": "gps", "command": ["false"], "after": [], "ready": "exit"},
+      {"name": "ui", "command": ["false"], "after": ["gps"], "ready": "exit"}
+    ]}, "starts": [
+      {"times": {"gps": {"sleep": 1000}, "ui": {"computing": 3000}}},
+      {"times": {"ui": {"computing": 3000}}}
+    ]}
+    `
+  expect is_refusal(replay(incomplete), "start 2 has no times for gps")
 }
 
 test "a recording with no starts is refused" {
@@ -315,6 +367,47 @@ test "an add can make the screen later" {
     """
 }
 
+test "a service doesn't inherit the prerequisites of one that it drops" {
+  in_a_row = `
+    {"list": {"screen": "ui", "services": [
+      {"name": "storage", "command": ["false"], "after": [], "ready": "exit"},
+      {"name": "maps", "command": ["false"], "after": ["storage"], "ready": "exit"},
+      {"name": "ui", "command": ["false"], "after": ["maps"], "ready": "exit"}
+    ]}, "starts": [{"times": {
+      "storage": {"storage": 200000}, "maps": {"computing": 600000}, "ui": {"computing": 100000}
+    }}]}
+    `
+  expected = """
+    Prediction: 800.0 ms sooner than the measured 900.0 ms.
+
+    ui would be ready after 100.0 ms.
+
+    Deciding chain in 1 of 1 start: ui
+
+    Where the time went (mean, in ms)
+    service  startup  computing  queueing  storage  sleep  unexplained
+    ui         100.0      100.0       0.0      0.0    0.0          0.0
+    storage    200.0        0.0       0.0    200.0    0.0          0.0
+    maps       600.0      600.0       0.0      0.0    0.0          0.0
+
+    Where to save (in ms; a saving is what the screen gains if that service alone takes no time)
+    service  on the chain  least slack  mean slack  mean saving
+    ui             1 of 1          0.0         0.0        100.0
+    storage        0 of 1   not needed  not needed          0.0
+    maps           0 of 1   not needed  not needed          0.0
+
+    Timeline (mean, in ms; # was on a reported chain)
+    service  ready at
+    ui          100.0  |#####                                   |
+    storage     200.0  |----------                              |
+    maps        800.0  |         -------------------------------|
+
+    Goal of 100.0 ms: met in 1 of 1 start
+
+    """
+  expect replay(in_a_row, "--drop ui:maps --goal 100ms") == CommandResult { stdout: expected }
+}
+
 test "a wrong drop or add is refused" {
   change = each(
     "--drop gps",
@@ -336,6 +429,19 @@ test "a change is only ambiguous if two of its readings are valid" {
   // Here a:a needs a, so these two turn that around.
   linked = parallel.replace(`"ui"`, `"a:a"`)
   expect replay(linked, "--drop a:a:a --add a:a:a").stdout.starts_with("Prediction: 10.0 ms sooner")
+}
+
+test "an add that could link two services either way round is refused" {
+  alike = `
+    {"list": {"screen": "ui", "services": [
+      {"name": "a", "command": ["false"], "after": [], "ready": "exit"},
+      {"name": "a:a", "command": ["false"], "after": [], "ready": "exit"},
+      {"name": "ui", "command": ["false"], "after": ["a", "a:a"], "ready": "exit"}
+    ]}, "starts": [
+      {"times": {"a": {"sleep": 1000}, "a:a": {"sleep": 2000}, "ui": {"computing": 3000}}}
+    ]}
+    `
+  expect is_refusal(replay(alike, "--add a:a:a"), "more than one way")
 }
 
 test "changes are refused if together they leave a cycle" {
@@ -653,6 +759,39 @@ test "a ready time has its own median, which isn't a sum of median startups" {
     """
   warning = "whylate: warning: the profiler was held up during start 1, so that start's times and chain may be wrong\n"
   expect replay(uneven_chain, "--median") == CommandResult { stdout: expected, stderr: warning }
+}
+
+test "category medians that come to more than the median startup are printed so that they add up" {
+  varied = `
+    {"list": {"screen": "ui", "services": [
+      {"name": "ui", "command": ["false"], "after": [], "ready": "exit"}
+    ]}, "starts": [
+      {"times": {"ui": {"computing": 60000, "sleep": 60000}}},
+      {"times": {"ui": {"computing": 50000, "storage": 10000, "sleep": 55000}}},
+      {"times": {"ui": {"computing": 100000}}},
+      {"times": {"ui": {"sleep": 100000}}},
+      {"times": {"ui": {"computing": 70000, "sleep": 70000}}}
+    ]}
+    `
+  expected = """
+    ui was ready after 115.0 ms (the median of 5 starts, from 100.0 to 140.0).
+
+    Deciding chain in 5 of 5 starts: ui
+
+    Where the time went (median, in ms)
+    service  startup  computing  queueing  storage  sleep  unexplained
+    ui         115.0       60.0       0.0      0.0   55.0          0.0
+
+    Where to save (in ms; a saving is what the screen gains if that service alone takes no time)
+    service  on the chain  least slack  median slack  median saving
+    ui             5 of 5          0.0           0.0          115.0
+
+    Timeline (median, in ms; # was on a reported chain)
+    service  ready at
+    ui          115.0  |########################################|
+
+    """
+  expect replay(varied, "--median") == CommandResult { stdout: expected }
 }
 
 const unneeded_bus = `

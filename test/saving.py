@@ -37,8 +37,9 @@ assert Path("boot.json").read_bytes() == saved
 write_list(service("ui", ["true"]))
 os.symlink("list.json", "soft.json")
 os.link("list.json", "hard.json")
-for alias in ["soft.json", "hard.json"]:
-    assert whylate("list.json", "--save", alias)[:2] == (2, "")
+for alias in ["./list.json", "soft.json", "hard.json"]:
+    code, report, errors = whylate("list.json", "--save", alias)
+    assert (code, report) == (2, "") and "would overwrite the list" in errors
 
 # A lost report outranks a missed goal, and a failed write outranks a closed pipe.
 with open("/dev/full", "w") as full:
