@@ -1,6 +1,6 @@
 #!/usr/bin/env python3
 """Profiles real services whose behavior is known. The bounds allow for a busy machine."""
-from profiling import profile, python, service
+from profiling import python, read_report, run, service
 
 # Two of these have to share one processor.
 COMPUTE = """
@@ -37,13 +37,13 @@ while not os.path.exists("unblocked"): time.sleep(0.01)
 print("first frame")
 """
 
-report = profile("screen", [
+report = read_report(run([
     service("left", python(COMPUTE)),
     service("right", python(COMPUTE)),
     service("threaded", python(COMPUTE_IN_WORKER)),
     service("sleeper", python(NOTIFY), after=["left"], ready="notify"),
     service("screen", python(SCREEN), after=["left", "sleeper"], ready={"prints": "first frame"}),
-], "--starts", "1")
+], "--starts", "1"))
 
 times = report.times
 assert 390 <= times["left"].computing <= 450 and 390 <= times["right"].computing <= 450

@@ -1,14 +1,14 @@
 #!/usr/bin/env python3
 """Checks the chain when its services become ready while hundreds of others are being launched."""
-from profiling import profile, service
+from profiling import read_report, run, service
 
-report = profile("screen", [
+report = read_report(run([
     service("quick", ["true"]),
     service("slow", ["sleep", "0.2"]),
     *(service(f"other-{number}", ["sleep", "0.1"]) for number in range(500)),
     service("tardy", ["true"]),
     service("screen", ["true"], after=["quick", "slow"]),
-], "--starts", "2")
+], "--starts", "2"))
 
 assert report.chains == [["slow", "screen"]]
 assert report.savings["quick"] == 0

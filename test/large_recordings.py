@@ -2,8 +2,8 @@
 """Replays chains whose times are all at the limit, so that their arithmetic needs over 64 bits."""
 import json
 import os
-import subprocess
-from profiling import Times, service
+from subprocess import PIPE
+from profiling import Profiler, Times, service
 
 LONGEST = dict.fromkeys(Times._fields[1:], 10**12)
 
@@ -16,10 +16,10 @@ for count, starts, *options in [(200, 9_300), (200, 9_300, "--median"), (47_000,
         "list": {"screen": names[-1], "services": services},
         "starts": [{"times": dict.fromkeys(names, LONGEST)}] * starts,
     })
-    command = [os.environ["PROGRAM"], "--replay", "/dev/stdin", "--goal", "1ms", *options]
-    ended = subprocess.run(command, input=recording, capture_output=True, text=True)
-    assert (ended.returncode, ended.stderr) == (3, ""), ended.stderr
+    profiler = Profiler(".", "--replay", "/dev/stdin", "--goal", "1ms", *options, stdin=PIPE)
+    ran = profiler.finish(recording, timeout=None)
+    assert (ran.code, ran.errors) == (3, ""), ran.errors
 
     total_ms = count * 5 * 10**9
-    assert ended.stdout.startswith(f"{names[-1]} was ready after {total_ms}.0 ms")
-    assert ended.stdout.endswith(f"{names[-1]:7}  {total_ms - 1}.0\n")
+    assert ran.output.startswith(f"{names[-1]} was ready after {total_ms}.0 ms")
+    assert ran.output.endswith(f"{names[-1]:7}  {total_ms - 1}.0\n")

@@ -1,7 +1,7 @@
 #!/usr/bin/env python3
 """Profiles 500 real services, in 20 layers that each need all of the layer before."""
 from decimal import Decimal
-from profiling import profile, service
+from profiling import read_report, run, service
 
 services, previous = [], []
 for layer in range(20):
@@ -9,7 +9,7 @@ for layer in range(20):
     services += [service(name, ["sleep", "0.05"], after=previous) for name in names]
     previous = names
 
-report = profile(previous[0], services, "--starts", "1")
+report = read_report(run(services, "--starts", "1", screen=previous[0]))
 
 [chain] = report.chains
 assert [name.split("-")[0] for name in chain] == [f"s{layer}" for layer in range(20)]

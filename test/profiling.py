@@ -9,9 +9,11 @@ from collections import namedtuple
 from decimal import Decimal
 from pathlib import Path
 
+LIST = "services.json"
+
+Run = namedtuple("Run", "code output errors seconds folder")
 Times = namedtuple("Times", "startup computing queueing storage sleep unexplained")
 Report = namedtuple("Report", "screen_ms chains times savings")
-Run = namedtuple("Run", "code output errors seconds folder")
 
 
 def service(name, command, after=(), ready="exit"):
@@ -22,27 +24,45 @@ def python(code):
     return [sys.executable, "-S", "-c", "import os, time\n" + code]
 
 
-def run(services, *options, files={}, reset=None):
-    """Runs the profiler in a new folder that has these files. The last service is the screen."""
+def new_folder(services, screen=None, reset=None, files={}):
+    """Makes a folder with these files and LIST. By default, the last service is the screen."""
     folder = Path(tempfile.mkdtemp(dir="."))
-    listed = {"screen": services[-1]["name"], "services": services, "reset": reset}
-    for name, text in {**files, "services.json": json.dumps(listed)}.items():
+    listed = {"screen": screen or services[-1]["name"], "services": services, "reset": reset}
+    for name, text in {**files, LIST: json.dumps(listed)}.items():
         (folder / name).write_text(text)
-    command = [os.environ["PROGRAM"], "services.json", *options]
-    began_at = time.monotonic()
-    ended = subprocess.run(command, cwd=folder, capture_output=True, text=True, timeout=120)
-    return Run(ended.returncode, ended.stdout, ended.stderr, time.monotonic() - began_at, folder)
+    return folder
 
 
-def profile(screen, services, *options):
-    with open("services.json", "w") as file:
-        json.dump({"screen": screen, "services": services}, file)
-    text = subprocess.check_output([os.environ["PROGRAM"], "services.json", *options], text=True)
-    print(text[:4000])
+class Profiler(subprocess.Popen):
+    """The profiler, running in a folder. `wrapper` is a command that runs its arguments."""
 
-    headline, chains, time_table, saving_table, _ = text.split("\n\n")
+    def __init__(self, folder, *arguments, wrapper=(), stdout=subprocess.PIPE, **settings):
+        self.folder, self.began_at = folder, time.monotonic()
+        super().__init__([*wrapper, os.environ["PROGRAM"], *arguments], cwd=folder,
+                         stdout=stdout, stderr=subprocess.PIPE, text=True, **settings)
+
+    def finish(self, input=None, timeout=120):
+        try:
+            output, errors = self.communicate(input, timeout)
+        except subprocess.TimeoutExpired:
+            self.kill()
+            raise
+        return Run(self.returncode, output, errors, time.monotonic() - self.began_at, self.folder)
+
+
+def run(services, *options, **contents):
+    """Profiles these services to the end, in a `new_folder` with these contents."""
+    return Profiler(new_folder(services, **contents), LIST, *options).finish()
+
+
+def read_report(ran):
+    """Checks that the run succeeded, and that each service has a row that adds up."""
+    assert ran.code == 0, ran
+    print(ran.errors + ran.output[:4000])
+
+    headline, chains, time_table, saving_table, _ = ran.output.split("\n\n")
     times = {row[0]: Times(*map(Decimal, row[1:])) for row in rows(time_table)}
-    assert len(times) == len(services)
+    assert len(times) == len(json.loads((ran.folder / LIST).read_text())["services"])
     for name, (startup, *categories) in times.items():
         assert startup == sum(categories), name
 

@@ -1,13 +1,10 @@
 #!/usr/bin/env python3
 """Sends the profiler real signals, and checks that a service's daemon never outlives it."""
-import json
-import os
 import resource
 import signal
-import subprocess
 import time
 from pathlib import Path
-from profiling import service
+from profiling import LIST, Profiler, new_folder, service
 
 NAMES = "HUP INT QUIT USR1 USR2 ALRM TERM XCPU VTALRM PROF IO PWR"
 FATAL = [signal.Signals["SIG" + name] for name in NAMES.split()]
@@ -19,17 +16,15 @@ DAEMON = "setsid sh -c 'echo $$ > new.pid; mv new.pid daemon.pid; exec sleep 60'
 
 
 def start(script, ready="notify", ignored=()):
-    """Returns the profiler's process and the daemon's id, once both are running."""
+    """Returns the profiler and the daemon's id, once both are running."""
     def set_up():
         resource.setrlimit(resource.RLIMIT_CORE, (0, 0))
         for each in FATAL:
             signal.signal(each, signal.SIG_IGN if each in ignored else signal.SIG_DFL)
 
-    services = [service("screen", ["sh", "-c", script], ready=ready)]
-    Path("services.json").write_text(json.dumps({"screen": "screen", "services": services}))
-    command = [os.environ["PROGRAM"], "services.json", "--starts", "1"]
-    profiler = subprocess.Popen(command, stdout=subprocess.PIPE, preexec_fn=set_up)
-    pid_file = Path("daemon.pid")
+    folder = new_folder([service("screen", ["sh", "-c", script], ready=ready)])
+    profiler = Profiler(folder, LIST, "--starts", "1", preexec_fn=set_up)
+    pid_file = folder / "daemon.pid"
     while not pid_file.exists():
         assert profiler.poll() is None
         time.sleep(0.01)
@@ -39,9 +34,8 @@ def start(script, ready="notify", ignored=()):
 
 
 def expect_clean_exit(profiler, daemon, code):
-    report, _ = profiler.communicate(timeout=30)
-    assert profiler.returncode == code, (profiler.returncode, code)
-    assert bool(report) == (code == 0), (report, code)
+    ran = profiler.finish(timeout=30)
+    assert ran.code == code and bool(ran.output) == (code == 0), (ran, code)
     assert not Path(f"/proc/{daemon}").exists(), f"the daemon outlived an exit with {code}"
 
 
@@ -63,5 +57,5 @@ ignored = [signal.SIGHUP, signal.SIGINT, signal.SIGQUIT, signal.SIGUSR1, signal.
 profiler, daemon = start(f"{DAEMON} until [ -f go ]; do sleep 0.01; done", "exit", ignored)
 for each in HARMLESS + ignored:
     profiler.send_signal(each)
-Path("go").touch()
+(profiler.folder / "go").touch()
 expect_clean_exit(profiler, daemon, 0)

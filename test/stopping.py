@@ -1,11 +1,7 @@
 #!/usr/bin/env python3
 """Checks that a service can finish shutting down, whatever it has to say and however a start ends."""
-import json
-import os
 import signal
-import subprocess
-from pathlib import Path
-from profiling import python, service
+from profiling import python, run, service
 
 # At SIGTERM, this prints more than a pipe holds, and sends more messages than a socket holds.
 SERVER = """
@@ -29,12 +25,9 @@ for message, ending, code in [
     ("READY=1", "kill -TERM $PPID; sleep 60", -signal.SIGTERM),
     ("STATUS=loading", "kill -TERM $PPID; sleep 60", -signal.SIGTERM),
 ]:
-    services = [
+    ran = run([
         service("server", python(SERVER.format(message=message)), ready="notify"),
         service("screen", ["sh", "-c", f"until rm running; do sleep 0.01; done; {ending}"]),
-    ]
-    Path("services.json").write_text(json.dumps({"screen": "screen", "services": services}))
-    run = subprocess.run([os.environ["PROGRAM"], "services.json", "--starts", "1"])
-    assert run.returncode == code, (message, ending, run.returncode)
-    assert Path("saved").exists(), f"the server didn't finish, after {message} and {ending}"
-    Path("saved").unlink()
+    ], "--starts", "1")
+    assert ran.code == code, (message, ending, ran)
+    assert (ran.folder / "saved").exists(), f"the server didn't finish, after {message} and {ending}"

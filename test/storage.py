@@ -4,7 +4,7 @@ import os
 import resource
 import subprocess
 import sys
-from profiling import profile, service
+from profiling import read_report, run, service
 
 WRITES = 1000
 WRITE = ["dd", "if=/dev/zero", "of=journal", "bs=4k", f"count={WRITES}", "oflag=dsync"]
@@ -15,5 +15,5 @@ if resource.getrusage(resource.RUSAGE_CHILDREN).ru_nvcsw < WRITES:
         file.write("writes don't block on this file system")
     sys.exit()
 
-times = profile("journal", [service("journal", WRITE)], "--interval", "1ms").times["journal"]
+times = read_report(run([service("journal", WRITE)], "--interval", "1ms")).times["journal"]
 assert times.storage > 10 * times.sleep
