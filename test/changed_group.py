@@ -1,10 +1,8 @@
 #!/usr/bin/env python3
 """Checks that a service's own process gets one SIGTERM and time to stop, whichever group it's in."""
-from concurrent.futures import ThreadPoolExecutor
 from itertools import product
-from profiling import python, run, service
+from profiling import CHECK_STATE, UP, check_cases, python, run, service
 
-UP = {"prints": "UP"}
 JOINER = """
 import signal, subprocess
 def save(*_):
@@ -15,14 +13,10 @@ signal.signal(signal.SIGTERM, save)
 open("began", "w").close()
 helper = subprocess.Popen(["sleep", "9"], preexec_fn=os.setpgrp)
 os.setpgid(0, helper.pid)
-print("UP", flush=True)
+print("up", flush=True)
 time.sleep(9)
 """
-CHECK = """
-if [ -e saved ]; then echo state-saved; exit 1; fi
-if [ -e began ]; then echo state-lost; exit 1; fi
-"""
-ran = run([service("ui", python(JOINER), ready=UP)], "-n", "2", reset=["sh", "-c", CHECK])
+ran = run([service("ui", python(JOINER), ready=UP)], "-n", "2", reset=CHECK_STATE)
 assert (ran.code, ran.output) == (1, "") and "state-saved" in ran.errors, ran
 
 # This leaves a worker in its first group. Each saves how many SIGTERMs it got.
@@ -33,7 +27,7 @@ name = "db" if os.fork() else "worker"
 if name == "db":
     {move}
     print(os.getpid(), file=open("db.pid", "w"), flush=True)
-    print("UP", flush=True)
+    print("up", flush=True)
 signal.sigwait([signal.SIGTERM])
 if name == "db": {move_at_sigterm}
 count = 1
@@ -54,7 +48,7 @@ ENDINGS = {"exit 0": 0, "exit 3": 1, "kill -STOP $(cat db.pid); sleep 0.1": 0}
 def find_harm(move, ending, move_at_sigterm="nowhere"):
     mover = MOVER.format(move=MOVES[move], move_at_sigterm=MOVES[move_at_sigterm])
     ran = run([
-        service("bus", ["sh", "-c", "echo $$ > bus.pid; echo UP; exec sleep 60"], ready=UP),
+        service("bus", ["sh", "-c", "echo $$ > bus.pid; echo up; exec sleep 60"], ready=UP),
         service("mount", ["sh", "-c", "echo $$ > mount.pid; sleep 60 &"]),
         service("db", python(mover), after=["bus", "mount"], ready=UP),
         service("ui", ["sh", "-c", ending], after=["db"]),
@@ -67,7 +61,4 @@ def find_harm(move, ending, move_at_sigterm="nowhere"):
 
 
 cases = list(product(MOVES, ENDINGS)) + [("nowhere", "exit 0", "the profiler's")]
-with ThreadPoolExecutor(4) as pool:
-    harms = pool.map(lambda case: find_harm(*case), cases)
-failures = [f"{case}: {harm}" for case, harm in zip(cases, harms) if harm]
-assert not failures, "\n".join([f"{len(failures)} of {len(cases)} cases failed", *failures])
+check_cases(find_harm, cases, at_once=4)

@@ -1,8 +1,7 @@
 #!/usr/bin/env python3
 """Checks that real services are all stopped, however a start ends."""
 import signal
-from pathlib import Path
-from profiling import LIST, Profiler, new_folder, run, service
+from profiling import LIST, UP, Profiler, is_gone, new_folder, run, service
 
 # This leaves a daemon behind, in a session of its own. It fails if the last one is still running.
 DAEMONIZE = """
@@ -17,7 +16,7 @@ SERVER = "sleep 60 & echo $! > worker.pid; echo up; wait"
 def services(screen_script):
     return [
         service("daemon", ["sh", "-c", DAEMONIZE]),
-        service("server", ["sh", "-c", SERVER], ready={"prints": "up"}),
+        service("server", ["sh", "-c", SERVER], ready=UP),
         service("screen", ["sh", "-c", screen_script], after=["daemon", "server"]),
     ]
 
@@ -32,8 +31,7 @@ for ending, code, message in [
     assert ran.code == code and message in ran.errors, (ending, ran)
     assert bool(ran.output) == (code == 0), (ending, ran)
     for file in ["daemon.pid", "worker.pid"]:
-        pid = (ran.folder / file).read_text().strip()
-        assert not Path("/proc", pid).exists(), f"{ending}: {file} is still running"
+        assert is_gone((ran.folder / file).read_text()), f"{ending}: {file} is still running"
 
 # The reader here is a child of the profiler's process, but it isn't a leftover.
 THROUGH_CAT = ["bash", "-c", 'exec "$@" > >(cat)', "bash"]

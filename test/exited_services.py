@@ -1,14 +1,12 @@
 #!/usr/bin/env python3
 """Checks that other services see a service gone once its own process has exited."""
 from itertools import product
-from profiling import run, service
-
-UP = {"prints": "UP"}
+from profiling import UP, check_cases, run, service
 
 SPLASH = """
 trap 'exit 0' TERM
 echo $$ > splash.pid
-echo UP
+echo up
 for i in $(seq 100); do sleep 0.05; done
 """
 STOP_SPLASH = """
@@ -39,8 +37,8 @@ for name, script, ready, check in [
 NOTIFY = "systemd-notify --no-block --ready"
 AWAIT_UI = "until [ -e launched ]; do sleep 0.01; done"
 LIVES = [
-    (UP, "echo UP"),
-    (UP, f"echo UP; {AWAIT_UI}"),
+    (UP, "echo up"),
+    (UP, f"echo up; {AWAIT_UI}"),
     ("notify", NOTIFY),
     ("notify", f"{NOTIFY}; {AWAIT_UI}"),
 ]
@@ -67,5 +65,4 @@ def find_harm(ready, life, ending, leftover):
 
 cases = [(*life, ending, left) for life, ending, left in product(LIVES, ENDINGS, LEFTOVERS)]
 cases += [("exit", "true", "exit 0", left) for left in LEFTOVERS]
-failures = [f"{case}: {harm}" for case in cases if (harm := find_harm(*case))]
-assert not failures, "\n".join([f"{len(failures)} of {len(cases)} cases failed", *failures])
+check_cases(find_harm, cases)

@@ -1,6 +1,6 @@
 #!/usr/bin/env python3
 """Pauses the real profiler, and checks its warning."""
-from profiling import run, service
+from profiling import CHECK_BEGAN, run, service
 
 WARNING = ("whylate: warning: the profiler was held up during start 1,"
            " so that start's times and chain may be wrong\n")
@@ -14,13 +14,10 @@ ran = run([
 assert (ran.code, ran.errors) == (0, WARNING) and ran.output.startswith("ui was ready"), ran
 
 # The warning comes before the next reset, which here ends the run.
-FILES = {
-    "pause.sh": ": > began\nsleep 0.1\nkill -STOP $PPID\nsleep 1\nkill -CONT $PPID\nsleep 0.2\n",
-    "check.sh": "if [ -e began ]; then echo enough; exit 1; fi\n",
-}
+PAUSE = ": > began; sleep 0.1; kill -STOP $PPID; sleep 1; kill -CONT $PPID; sleep 0.2"
 for options in [[], ["--interval", "5s"]]:
-    services = [service("ui", ["sh", "pause.sh"])]
-    ran = run(services, "-n", "2", *options, files=FILES, reset=["sh", "check.sh"])
+    services = [service("ui", ["sh", "-c", PAUSE])]
+    ran = run(services, "-n", "2", *options, reset=CHECK_BEGAN)
     assert (ran.code, ran.output) == (1, ""), ran
     assert ran.errors.startswith(WARNING + "whylate: reset exited"), ran
 

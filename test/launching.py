@@ -1,7 +1,7 @@
 #!/usr/bin/env python3
 """Checks how real services are launched and heard. A start fails if any of these goes wrong."""
 import os
-from profiling import python, read_report, run, service
+from profiling import UP, python, read_report, run, service
 
 # A service leads its own group, and can't tell the profiler's own supervisor that it's ready.
 APART = """
@@ -23,4 +23,4 @@ else:
     os.kill(profiler, signal.SIGSTOP)
     os.write(1, b"x" * 400_000 + b"up")
 """
-read_report(run([service("hasty", python(HASTY), ready={"prints": "up"})], "--starts", "1"))
+read_report(run([service("hasty", python(HASTY), ready=UP)], "--starts", "1"))

@@ -1,4 +1,5 @@
-"""Runs the built profiler for the scripts in this folder, and reads its report."""
+"""What the scripts in this folder share: listing services, running the built profiler on them, and
+checking how it went."""
 import json
 import os
 import subprocess
@@ -6,10 +7,25 @@ import sys
 import tempfile
 import time
 from collections import namedtuple
+from concurrent.futures import ThreadPoolExecutor
 from decimal import Decimal
 from pathlib import Path
 
 LIST = "services.json"
+UP = {"prints": "up"}
+
+# As `reset`, each of these ends the run before its second start, and says what the first one left.
+# They look for two files that a service writes: `began`, with its pid, and `saved`.
+CHECK_BEGAN = ["sh", "-c", "if [ -e began ]; then echo second-start; exit 1; fi"]
+CHECK_STATE = ["sh", "-c", """
+if [ -e saved ]; then echo state-saved; exit 1; fi
+if [ -e began ]; then echo state-lost; exit 1; fi
+"""]
+CHECK_PROCESS = ["sh", "-c", """
+[ -e began ] || exit 0
+if kill -0 "$(cat began)" 2>/dev/null; then echo process-alive; else echo process-gone; fi
+exit 1
+"""]
 
 Run = namedtuple("Run", "code output errors seconds folder")
 Times = namedtuple("Times", "startup computing queueing storage sleep unexplained")
@@ -53,6 +69,18 @@ class Profiler(subprocess.Popen):
 def run(services, *options, **contents):
     """Profiles these services to the end, in a `new_folder` with these contents."""
     return Profiler(new_folder(services, **contents), LIST, *options).finish()
+
+
+def is_gone(pid):
+    return not Path(f"/proc/{int(pid)}").exists()
+
+
+def check_cases(find_harm, cases, at_once=1):
+    """Calls `find_harm` with each case's arguments, and fails with all the harms that it returns."""
+    with ThreadPoolExecutor(at_once) as pool:
+        harms = pool.map(lambda case: find_harm(*case), cases)
+    failures = [f"{case}: {harm}" for case, harm in zip(cases, harms) if harm]
+    assert not failures, "\n".join([f"{len(failures)} of {len(cases)} cases failed", *failures])
 
 
 def read_report(ran):

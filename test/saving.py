@@ -1,7 +1,7 @@
 #!/usr/bin/env python3
 """Saves real runs, and tries the links and failing outputs that the fakes don't have."""
 import os
-from profiling import LIST, Profiler, new_folder, run, service
+from profiling import LIST, UP, Profiler, new_folder, run, service
 
 ODD_NAME = 'the "café" bus'
 PAUSE = "sleep 0.2; kill -STOP $PPID; sleep 0.7; kill -CONT $PPID"
@@ -9,7 +9,7 @@ REPLAY = ["--replay", "boot.json", "--goal", "1ms"]
 
 live = run([
     service("ui", ["sh", "-c", PAUSE], after=[ODD_NAME]),
-    service(ODD_NAME, ["sh", "-c", "echo up; exit 1"], ready={"prints": "up"}),
+    service(ODD_NAME, ["sh", "-c", "echo up; exit 1"], ready=UP),
 ], "-n", "2", "--goal", "1ms", "--save", "boot.json", screen="ui")
 assert live.code == 3 and live.errors.count("warning") == 4, live
 ran = Profiler(live.folder, *REPLAY).finish()

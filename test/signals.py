@@ -3,8 +3,7 @@
 import resource
 import signal
 import time
-from pathlib import Path
-from profiling import LIST, Profiler, new_folder, service
+from profiling import LIST, Profiler, is_gone, new_folder, service
 
 NAMES = "HUP INT QUIT USR1 USR2 ALRM TERM XCPU VTALRM PROF IO PWR"
 FATAL = [signal.Signals["SIG" + name] for name in NAMES.split()]
@@ -36,7 +35,7 @@ def start(script, ready="notify", ignored=()):
 def expect_clean_exit(profiler, daemon, code):
     ran = profiler.finish(timeout=30)
     assert ran.code == code and bool(ran.output) == (code == 0), (ran, code)
-    assert not Path(f"/proc/{daemon}").exists(), f"the daemon outlived an exit with {code}"
+    assert is_gone(daemon), f"the daemon outlived an exit with {code}"
 
 
 for fatal in FATAL:

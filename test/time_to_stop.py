@@ -3,9 +3,7 @@
 a start's processes and however the start ends."""
 import signal
 import sys
-from concurrent.futures import ThreadPoolExecutor
-from pathlib import Path
-from profiling import run, service
+from profiling import UP, check_cases, is_gone, run, service
 
 # To save, this needs time, a helper that isn't disturbed, and more output than a pipe holds.
 SERVER = """
@@ -56,7 +54,7 @@ def find_harm(launcher, place, ending, lingers):
     in_background = ["sh", "-c", f'"$@" & {wait}', "sh", *command]
     in_foreground = ["sh", "-c", 'echo up; exec "$@"', "sh", *command]
     services = {
-        "service": [service("db", in_foreground, ready={"prints": "up"})],
+        "service": [service("db", in_foreground, ready=UP)],
         "exited service": [service("db", in_background)],
         "reset": [],
     }[launcher]
@@ -68,7 +66,7 @@ def find_harm(launcher, place, ending, lingers):
     )
     if not (ran.folder / "saved").exists():
         return "it couldn't save"
-    if Path("/proc", (ran.folder / "pid").read_text()).exists():
+    if not is_gone((ran.folder / "pid").read_text()):
         return "it's still running"
     if ran.code != ENDINGS[ending]:
         return f"the profiler exited with {ran.code}: {ran.errors}"
@@ -77,10 +75,7 @@ def find_harm(launcher, place, ending, lingers):
 cases = [("service", place, ending, 0) for place in PLACES for ending in ENDINGS]
 cases += [("service", place, "exit 0", 60) for place in PLACES]
 cases += [(by, place, "exit 0", 0) for place in PLACES for by in ["exited service", "reset"]]
-with ThreadPoolExecutor(8) as pool:
-    harms = pool.map(lambda case: find_harm(*case), cases)
-failures = [f"{case}: {harm}" for case, harm in zip(cases, harms) if harm]
-assert not failures, "\n".join([f"{len(failures)} of {len(cases)} cases failed", *failures])
+check_cases(find_harm, cases, at_once=8)
 
 # This starts another of itself at each SIGTERM, so it can't always have time. It still has to go.
 RESPAWNER = """
@@ -94,7 +89,7 @@ for prefix in ["", "setsid"]:
     ran = run([service("db", command)], "-n", "1", files={"respawner.sh": RESPAWNER})
     pids = (ran.folder / "pid").read_text().split()
     assert ran.code == 0 and 1 < len(pids) < 100, (ran, pids)
-    assert not any(Path("/proc", pid).exists() for pid in pids)
+    assert all(is_gone(pid) for pid in pids)
 
 # While the profiler is paused, nothing reads the server's output. That time isn't held against it.
 PAUSER = """
@@ -102,5 +97,5 @@ trap 'kill -STOP $PPID; sleep 2.5; kill -CONT $PPID; seq 1000000; sleep 0.2; : >
 echo up
 while :; do sleep 0.05; done
 """
-ran = run([service("db", ["sh", "-c", PAUSER], ready={"prints": "up"})], "-n", "1")
+ran = run([service("db", ["sh", "-c", PAUSER], ready=UP)], "-n", "1")
 assert (ran.code, ran.errors) == (0, "") and (ran.folder / "saved").exists(), ran

@@ -1,6 +1,6 @@
 #!/usr/bin/env python3
 """Pauses the real profiler until after a timeout, and checks who is said to have timed out."""
-from profiling import python, run, service
+from profiling import CHECK_BEGAN, python, run, service
 
 FILES = {
     "ui.sh": """
@@ -14,11 +14,10 @@ FILES = {
         kill -CONT $PPID
         exec sleep 5
     """,
-    "check.sh": "if [ -e began ]; then echo second-start; exit 1; fi\n",
     "reset.sh": "sleep 0.1\nkill -STOP $PPID\n(sleep 2.5; kill -CONT $PPID) &\nseq 100000\n",
 }
 ui = service("ui", ["sh", "ui.sh"], ready="notify")
-ran = run([ui], "-n", "2", "--timeout", "2s", files=FILES, reset=["sh", "check.sh"])
+ran = run([ui], "-n", "2", "--timeout", "2s", files=FILES, reset=CHECK_BEGAN)
 assert (ran.code, ran.output) == (1, "") and "second-start" in ran.errors, ran
 assert "held up during start 1" in ran.errors, ran
 

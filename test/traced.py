@@ -1,26 +1,18 @@
 #!/usr/bin/env python3
 """Checks that a process that traces itself is stopped like any other that doesn't respond."""
 import signal
-from concurrent.futures import ThreadPoolExecutor
 from itertools import product
-from pathlib import Path
-from profiling import python, run, service
+from profiling import CHECK_PROCESS, UP, check_cases, is_gone, python, run, service
 
-UP = {"prints": "UP"}
 TRACE = """
 import ctypes
 print(os.getpid(), file=open("began", "w"), flush=True)
 ctypes.CDLL(None).ptrace(0, 0, 0, 0)
 """
-CHECK = """
-[ -e began ] || exit 0
-if kill -0 "$(cat began)" 2>/dev/null; then echo ui-alive; else echo ui-gone; fi
-exit 1
-"""
 
-ui = service("ui", python(TRACE + "print('UP', flush=True); time.sleep(15)"), ready=UP)
-ran = run([ui], "-n", "2", reset=["sh", "-c", CHECK])
-assert (ran.code, ran.output) == (1, "") and "ui-gone" in ran.errors, ran
+ui = service("ui", python(TRACE + "print('up', flush=True); time.sleep(15)"), ready=UP)
+ran = run([ui], "-n", "2", reset=CHECK_PROCESS)
+assert (ran.code, ran.output) == (1, "") and "process-gone" in ran.errors, ran
 
 ui = service("ui", python(TRACE + "os.system('true'); time.sleep(15)"), ready=UP)
 ran = run([ui], "-n", "1", "--timeout", "1s")
@@ -46,7 +38,7 @@ PLACES = {
     "orphan": "if os.fork() == 0 and (os.fork() == 0 or os._exit(0)): work()\ntime.sleep(600)",
     "daemon": "if os.fork() == 0: ctypes.CDLL(None).daemon(1, 1); work()\ntime.sleep(600)",
 }
-ANNOUNCE = "print('UP', flush=True)"
+ANNOUNCE = "print('up', flush=True)"
 GET_STUCK = "signal.raise_signal(signal.SIGWINCH)"
 AWAIT_PID = "until [ -s pid ]; do sleep 0.02; done; sleep 0.1"
 CTRL_C = "kill -INT $PPID; sleep 60"
@@ -68,7 +60,7 @@ def find_harm(place, story):
         service("db", python(TRACED.format(place=PLACES[place], then=then)), ready=UP),
         service("ui", ["sh", "-c", f"{AWAIT_PID}; {screen}"]),
     ], "-n", "1", "--timeout", "3s" if errors else "20s")
-    if Path("/proc", (ran.folder / "pid").read_text().strip()).exists():
+    if not is_gone((ran.folder / "pid").read_text()):
         return "it's still there"
     if (ran.code, ran.errors) != (code, errors):
         return f"the profiler exited with {ran.code}: {ran.errors!r}"
@@ -76,7 +68,4 @@ def find_harm(place, story):
 
 signal.signal(signal.SIGINT, signal.SIG_DFL)  # The profiler would inherit an ignored one.
 cases = list(product(PLACES, STORIES))
-with ThreadPoolExecutor(8) as pool:
-    harms = pool.map(lambda case: find_harm(*case), cases)
-failures = [f"{case}: {harm}" for case, harm in zip(cases, harms) if harm]
-assert not failures, "\n".join([f"{len(failures)} of {len(cases)} cases failed", *failures])
+check_cases(find_harm, cases, at_once=8)

@@ -1,8 +1,7 @@
 #!/usr/bin/env python3
 """Checks that a server behind a script can save its state, and is gone before the next start."""
-from profiling import run, service
+from profiling import CHECK_PROCESS, CHECK_STATE, UP, run, service
 
-UP = {"prints": "up"}
 WRAPPED = service("db", ["sh", "-c", "sh server.sh; exit $?"], ready=UP)
 IN_BACKGROUND = service(
     "db", ["sh", "-c", "sh server.sh & until [ -e began ]; do sleep 0.02; done; sleep 0.1"])
@@ -28,25 +27,14 @@ while :; do sleep 0.05; done
 SAVE = "sleep 0.3; : > saved; exit 0"
 PRINT_AND_SAVE = "sleep 0.3; seq 1 100000 && : > saved; exit 0"
 
-# As `reset`, these end the run before its second start, and say what the first one left.
-CHECK_STATE = """
-if [ -e saved ]; then echo state-saved; exit 1; fi
-if [ -e began ]; then echo state-lost; exit 1; fi
-"""
-CHECK_PROCESS = """
-[ -e began ] || exit 0
-if kill -0 "$(cat began)" 2>/dev/null; then echo server-alive; else echo server-gone; fi
-exit 1
-"""
-
 for services, at_sigterm, check, expected in [
     ([WRAPPED], SAVE, CHECK_STATE, "state-saved"),
     ([IN_BACKGROUND], SAVE, CHECK_STATE, "state-saved"),
     ([WRAPPED], PRINT_AND_SAVE, CHECK_STATE, "state-saved"),
-    ([WRAPPED], "", CHECK_PROCESS, "server-gone"),
+    ([WRAPPED], "", CHECK_PROCESS, "process-gone"),
     ([WRAPPED, BROKEN_SCREEN], SAVE, CHECK_STATE, "no-display"),
 ]:
-    files = {"server.sh": SERVER.format(at_sigterm=at_sigterm), "check.sh": check}
-    ran = run(services, "-n", "2", files=files, reset=["sh", "check.sh"])
+    files = {"server.sh": SERVER.format(at_sigterm=at_sigterm)}
+    ran = run(services, "-n", "2", files=files, reset=check)
     assert (ran.code, ran.output) == (1, "") and expected in ran.errors, ran
     assert (ran.folder / "saved").exists() == bool(at_sigterm), ran
