@@ -62,6 +62,39 @@ const scooter_report = """
 
   """
 
+// cold.json is the scooter with a `reset`, which runs `sync`.
+fn write_scooter_with_reset(reset_time: Duration) {
+  write_file("cold.json", scooter.replace(`"screen"`, `"reset": ["sync"], "screen"`))
+  Exec.register("sync", Script { steps: [:sleep(reset_time)] })
+}
+
+// one.json has just the service `a`, which runs `bus`. `extra` is any other fields of the list.
+fn write_lone_service(ready: Str, extra: Str = "") {
+  service = `{"name": "a", "command": ["bus"], "ready": READY}`.replace("READY", ready)
+  write_file("one.json", "\{{extra} \"screen\": \"a\", \"services\": [{service}]}")
+}
+
+// Sends a message for the service that was launched first.
+fn notify(message: Str) {
+  :ok(socket) = Datagrams.open(:local) else panic("there's no socket")
+  address = net.any_named_socket(Exec.start_settings[0].settings[0].value)
+  expect Datagrams.send_path(socket, address, message) is :sent
+}
+
+fn held_up_warning(number: Int) -> Text {
+  "whylate: warning: the profiler was held up during start {number}, so that start's times and chain may be wrong\n"
+}
+
+// Returns within a millisecond of the program's launch in that start.
+fn wait_for_launch(program: Str, number: Int) {
+  while Exec.calls.count(words => words[0] == program) < number { _ = tasks.sleep(1ms) }
+}
+
+fn pause_profiler(time: Duration) {
+  scenarios.main_host().pause(time)
+  _ = tasks.sleep(time)
+}
+
 test "the whole report" {
   with_scooter(() => {
     expect run_command("scooter.json") == CommandResult { stdout: scooter_report }
@@ -146,10 +179,7 @@ test "a failed cleanup ends the run before the next start, with no report" {
 
 test "a service that can't be killed ends the run before the next start" {
   with_scooter(() => {
-    write_file(
-      "one.json",
-      `{"screen": "a", "services": [{"name": "a", "command": ["bus"], "ready": {"prints": "up"}}]}`,
-    )
+    write_lone_service(`{"prints": "up"}`)
     for _ in 0..2 { Exec.signal.answer_next(:failed(:denied)) }
     expect run_command("one.json") == CommandResult {
       exit_code: 1,
@@ -189,16 +219,11 @@ test "a wrong option or list launches nothing" {
 
 test "a service that notifies is ready at READY=1, and not at an earlier message" {
   with_scooter(() => {
-    write_file(
-      "one.json",
-      `{"screen": "a", "services": [{"name": "a", "command": ["bus"], "ready": "notify"}]}`,
-    )
+    write_lone_service(`"notify"`)
     profiler = start_command("one.json -n 1")
-    :ok(socket) = Datagrams.open(:local) else panic("there's no socket")
     for message in ["STATUS=loading", "READY=1"] {
       _ = tasks.sleep(21ms)
-      address = net.any_named_socket(Exec.start_settings[0].settings[0].value)
-      expect Datagrams.send_path(socket, address, message) is :sent
+      notify(message)
     }
 
     expect profiler.wait_for_exit(1m) == 0
@@ -208,12 +233,11 @@ test "a service that notifies is ready at READY=1, and not at an earlier message
 
 test "the reset command runs before each start, isn't timed, and has to succeed" {
   with_scooter(() => {
-    write_file("cold.json", scooter.replace(`"screen"`, `"reset": ["drop-caches"], "screen"`))
-    Exec.register("drop-caches", Script { steps: [:sleep(1s)] })
+    write_scooter_with_reset(1s)
     expect run_command("cold.json") == CommandResult { stdout: scooter_report }
-    expect Exec.calls.size == 15 and [0, 5, 10].all(at => Exec.calls[at] == ["drop-caches"])
+    expect Exec.calls.size == 15 and [0, 5, 10].all(at => Exec.calls[at] == ["sync"])
 
-    Exec.register("drop-caches", Script { code: 1 })
+    Exec.register("sync", Script { code: 1 })
     expect run_command("cold.json").exit_code == 1
     expect Exec.calls.size == 16
   })
@@ -249,20 +273,6 @@ test "whichever service exits as it announces, there's one warning if it failed,
   })
 }
 
-fn held_up_warning(number: Int) -> Text {
-  "whylate: warning: the profiler was held up during start {number}, so that start's times and chain may be wrong\n"
-}
-
-// Returns within a millisecond of the program's launch in that start.
-fn wait_for_launch(program: Str, number: Int) {
-  while Exec.calls.count(words => words[0] == program) < number { _ = tasks.sleep(1ms) }
-}
-
-fn pause_profiler(time: Duration) {
-  scenarios.main_host().pause(time)
-  _ = tasks.sleep(time)
-}
-
 // The scooter's last service is ready after 195 ms.
 type MsIntoStart = Int where 0 <= it <= 193
 data HoldUp { at: MsIntoStart, ms_over_limit: u8 }
@@ -272,8 +282,7 @@ test "just the starts that were held up get a warning, each before the next rese
 ) {
   interval = each("5ms", "1h")
   with_scooter(() => {
-    write_file("cold.json", scooter.replace(`"screen"`, `"reset": ["sync"], "screen"`))
-    Exec.register("sync", Script { steps: [:sleep(10ms)] })
+    write_scooter_with_reset(10ms)
     profiler = start_command("cold.json --interval {interval}")
     var expected = ""
     for index, drawn in hold_ups {
@@ -311,8 +320,7 @@ test "a start that's held up twice gets one warning, and ends as it otherwise wo
 
 test "a long interval, a slow service, or a pause during reset or the cleanup isn't a hold-up" {
   with_scooter(() => {
-    write_file("cold.json", scooter.replace(`"screen"`, `"reset": ["sync"], "screen"`))
-    Exec.register("sync", Script { steps: [:sleep(10ms)] })
+    write_scooter_with_reset(10ms)
     Exec.register("dashboard", Script {
       steps: [:sleep(9s), :stdout("up"), :sleep(1h)],
       ignores_signals: true,
@@ -330,11 +338,6 @@ test "a long interval, a slow service, or a pause during reset or the cleanup is
     expect profiler.wait_for_exit(1m) == 0
     expect profiler.stderr() == ""
   })
-}
-
-fn write_lone_service(ready: Str, extra: Str = "") {
-  service = `{"name": "a", "command": ["bus"], "ready": READY}`.replace("READY", ready)
-  write_file("one.json", "\{{extra} \"screen\": \"a\", \"services\": [{service}]}")
 }
 
 type MsBeforeTimeout = Int where 2 <= it <= 990
@@ -363,13 +366,8 @@ test "an announcement within the timeout counts, whatever is before it and howev
 }
 
 fn notify_after_statuses(count: Int) {
-  :ok(socket) = Datagrams.open(:local) else panic("there's no socket")
-  address = net.any_named_socket(Exec.start_settings[0].settings[0].value)
-  for _ in 0..count {
-    expect Datagrams.send_path(socket, address, "STATUS=loading") is :sent
-  }
-
-  expect Datagrams.send_path(socket, address, "READY=1") is :sent
+  for _ in 0..count { notify("STATUS=loading") }
+  notify("READY=1")
 }
 
 test "an announcement just after an exit counts, however late it's read" {

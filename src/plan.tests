@@ -1,5 +1,6 @@
 import json
 import random
+import ./drawn_needs
 
 fn entry(name: Str, after: List<Text> = []) -> Text {
   command: List<Text> = ["true"]
@@ -52,15 +53,7 @@ test "a misspelled, missing or empty field is refused" {
 }
 
 test "the numbered prerequisites are the listed ones, in any order" (masks: [u8; 6], seed: u32) {
-  afters = List.filled_by(masks.size, service => {
-    var after = List<Text>()
-    for need in 0..service {
-      if ((masks[service] >> need) & 1) == 1 { after.push("{need}") }
-    }
-
-    after
-  })
-
+  afters = drawn_needs.from_bits(masks).map(needs => needs.map(need => "{need}"))
   var entries = List.filled_by(afters.size, service => entry("{service}", afters[service]))
   var rng = random.new(seed)
   rng.shuffle(edit entries)

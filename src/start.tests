@@ -1,6 +1,7 @@
 import exec { FakeChildren, FakeExec, FakeStreams, Script, Scripts }
 import sim
 import unix { Children, FakeProcess }
+import ./drawn_needs
 import ./fake_machine
 import ./plan { Service }
 import ./process { Launched, Launches }
@@ -129,7 +130,7 @@ test "whatever else fails, a prerequisite that's never ready holds back the scre
   expect not launched().contains("screen")
 }
 
-// Startups take a few ticks, so that ties are common. Each bit of `needs` is an earlier service.
+// Startups take a few ticks, so that ties are common.
 const tick = 4ms
 type Ticks = Int where 0 <= it <= 3
 data DrawnService { needs: u8, ticks: Ticks }
@@ -138,14 +139,10 @@ test "whatever the prerequisites, each launch is at the last one's ready signal"
   drawn: [DrawnService; 5],
 ) {
   sim.set_max_delay(0ms)
-  var services = List<Service>(), needs = List<List<Size>>(), launch_ticks = List<Int>()
+  needs = drawn_needs.from_bits(drawn.map(service => service.needs))
+  var services = List<Service>(), launch_ticks = List<Int>()
   for number, service in drawn {
     services.push(daemon("s{number}", tick * service.ticks))
-    needs.push([])
-    for need in 0..number {
-      if ((service.needs >> need) & 1) == 1 { needs[number].push(need) }
-    }
-
     launch_ticks.push(
       needs[number].map(need => launch_ticks[need] + drawn[need].ticks).max() else 0
     )

@@ -1,3 +1,5 @@
+import ./drawn_needs
+
 // Services 1 and 2 both need 0, and the screen, 3, needs both. The screen doesn't need 4.
 fn diamond(startups: [Micros]) -> Timeline {
   Timeline(Prerequisites { needs: [[], [0], [0], [1, 2], [0]], screen: 3 }, startups)
@@ -17,20 +19,13 @@ test "a tie goes to the prerequisite that's listed first" {
   expect diamond([1, 5, 5, 2, 0]).deciding_chain() == [0, 1, 3]
 }
 
-// Startups are short, so that ties are common. Each bit of `needs` is an earlier service.
+// Startups are short, so that ties are common.
 type ShortTime = Int where 0 <= it <= 4
 data DrawnService { needs: u8, startup: ShortTime }
 data Drawn { services: [DrawnService; 7], screen: u8 }
 
 fn Drawn.timeline(self) -> Timeline {
-  var needs = List<List<Size>>()
-  for service, drawn in @services {
-    needs.push([])
-    for need in 0..service {
-      if ((drawn.needs >> need) & 1) == 1 { needs[service].push(need) }
-    }
-  }
-
+  needs = drawn_needs.from_bits(@services.map(drawn => drawn.needs))
   Timeline(Prerequisites { needs, screen: 6 - @screen % 7 }, @services.map(drawn => drawn.startup))
 }
 
