@@ -7,8 +7,8 @@ import tasks
 import unix
 import ./descendants { Descendant }
 import ./exits
-import ./holdups { Stopwatch }
 import ./process { Group, Launched }
+import ./stopwatch { Stopwatch }
 
 // How long a process has to clean up, between SIGTERM and SIGKILL.
 pub const grace = 2s

@@ -7,7 +7,7 @@ import tasks
 import ./breakdown { Breakdown, added_up }
 import ./descendants { Pid }
 import ./exits
-import ./holdups
+import ./heartbeat { Heartbeat }
 import ./notify { NotifySocket }
 import ./output { Output }
 import ./plan { Name, Service }
@@ -62,7 +62,7 @@ pub type ServiceProcess {
   child: exec.ChildId,
   output: Output,
   launched_at: MonotonicTime,
-  counted_at_launch: Duration,  // From `holdups.counted_time`.
+  timeout_clock_at_launch: Duration,
   early_end: EarlyEnd? = none,
 }
 
@@ -145,7 +145,7 @@ fn launch_now(service: Service) -> ServiceProcess {
   }
 
   command = exec.any_program(service.command[0], service.command[1..])
-  counted_at_launch = holdups.counted_time()
+  timeout_clock_at_launch = Heartbeat.read_timeout_clock()
   launched_at = Clock.monotonic()
 
   // A cancel during the launch would kill the process with no SIGTERM.
@@ -164,7 +164,7 @@ fn launch_now(service: Service) -> ServiceProcess {
     child,
     output: Output(pipe),
     launched_at,
-    counted_at_launch,
+    timeout_clock_at_launch,
   }
 
   Launched.add(copy running)
@@ -188,12 +188,12 @@ pub fn ServiceProcess.profile(edit self, released_at: MonotonicTime, timing: Tim
   }
 
   var recording = Recorder(timing.interval.micros())
-  deadline = @counted_at_launch + timing.timeout
+  deadline = @timeout_clock_at_launch + timing.timeout
   loop {
     // This is read first, so that a service only times out after a look that began too late.
-    time_left = deadline - holdups.counted_time()
+    time_left = deadline - Heartbeat.read_timeout_clock()
     is_ready = @becomes_ready(timing.interval, time_left)
-    holdups.beat()
+    Heartbeat.beat()
     if tasks.is_canceled() { fail @not_ready(:interrupted) }
     now = Clock.monotonic()
     age = now - @launched_at

@@ -3,7 +3,7 @@ import semaphore
 import sim
 import unix { FakeProcess }
 import ./fake_machine
-import ./holdups { Beats, Pulse }
+import ./heartbeat { Beats, Heartbeat }
 import ./plan { ReadySignal }
 import ./turns { Turns }
 
@@ -11,7 +11,7 @@ with Exec, Scripts = FakeExec.new(),
   Net = FakeStreams.new(),
   Launched = Launches(),
   Process, ProcessControl = FakeProcess.new(),
-  Pulse = Beats(),
+  Heartbeat = Beats(),
   Turns = semaphore.Semaphore.new(1),
   Fs, Disk, FileInfo, FileControl = fake_machine.disk_with_proc()
 

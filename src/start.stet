@@ -3,7 +3,7 @@ import exec
 import semaphore
 import tasks
 import ./breakdown { Breakdown }
-import ./holdups { Beats, Pulse }
+import ./heartbeat { Beats, Heartbeat }
 import ./leftovers
 import ./plan { CommandLine, Plan, Service }
 import ./process { NotReady, ServiceProcess, Timing }
@@ -61,21 +61,21 @@ pub fn measure(plan: Plan, timing: Timing, number: Int) -> Measurement {
     }
   }
 
-  with Turns = semaphore.Semaphore.new(1), Pulse = Beats(), Warned = Warnings {} {
-    if plan.reset is some(command) { holdups.while_watching(() => run_reset(command, timing)) }
+  with Turns = semaphore.Semaphore.new(1), Heartbeat = Beats(), Warned = Warnings {} {
+    if plan.reset is some(command) { heartbeat.while_beating(() => run_reset(command, timing)) }
 
     // `reset` may have left a daemon that prints.
-    startups = process.while_draining(() => holdups.while_watching(() => {
+    startups = process.while_draining(() => heartbeat.while_beating(() => {
       with Progress = ReadyTimes { began_at: Clock.monotonic(), count: plan.services.size } {
         tasks.map_index(plan.services.size, service => run_service(plan, service, timing))
       }
     })) catch e {
-      holdups.warn_if_any(number)
+      heartbeat.warn_if_held_up(number)
       fail e
     }
 
     process.watch_for_late_failures()
-    holdups.warn_if_any(number)
+    heartbeat.warn_if_held_up(number)
     Measurement { startups, warnings: Warned.so_far() }
   }
 }
@@ -120,6 +120,6 @@ fn run_service(plan: Plan, service: Size, timing: Timing) -> Breakdown {
     () => running.keep_listening(),
     () => { _ = progress_made.wait_until(() => Progress.is_complete()) },
   )
-  holdups.beat()
+  Heartbeat.beat()
   ready.startup
 }

@@ -72,10 +72,11 @@ spec fn Timeline.leads_to_screen(self, chain: [Size]) -> Bool {
   chain.size > 0
     and chain[chain.size - 1] == @graph.screen
     and (every service in chain { service < @ready_at.size })
-    and every at in 1..chain.size { @held_up(chain[at - 1], chain[at]) }
+    and every at in 1..chain.size { @is_last_prerequisite(chain[at - 1], chain[at]) }
 }
 
-spec fn Timeline.held_up(self, earlier: Size, later: Size) -> Bool {
+// Whether `later` needs `earlier`, and needs nothing that was ready after it.
+spec fn Timeline.is_last_prerequisite(self, earlier: Size, later: Size) -> Bool {
   later < @graph.needs.size
     and @graph.needs[later].has(earlier)
     and every other in @graph.needs[later] { @ready_at[other] <= @ready_at[earlier] }

@@ -2,13 +2,13 @@ import sim
 import unix { FakeProcess }
 import ./warnings { Warned, Warnings }
 
-with Process, ProcessControl = FakeProcess.new(), Pulse = Beats(), Warned = Warnings {}
+with Process, ProcessControl = FakeProcess.new(), Heartbeat = Beats(), Warned = Warnings {}
 
 fn is_warned_of(measure: fn()) -> Bool {
   sim.set_max_delay(0ms)
   earlier = Log.line.calls.size
-  while_watching(measure)
-  warn_if_any(1)
+  while_beating(measure)
+  warn_if_held_up(1)
   Log.line.calls.size > earlier
 }
 
@@ -21,7 +21,7 @@ test "a long round of the profiler's own work isn't a hold-up" {
   expect not is_warned_of(() => {
     for _ in 0..900 {
       sim.block_core(2ms)
-      beat()
+      Heartbeat.beat()
     }
   })
 }
