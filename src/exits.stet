@@ -12,6 +12,11 @@ import ./descendants
 // A process that has ended gives its status at once. This is for one that only seems to have.
 const longest_reap = 100ms
 
+pub type Ending = exited(code: Int) | killed(signal: Int)
+
+// What an attempt to reap a process found. Only the attempt that reaps it learns its ending.
+pub type Status = running | ended(Ending) | reaped_earlier
+
 // Returns true once the process has ended, or false if the wait is cut short. It isn't reaped.
 pub fn wait_for(child: exec.ChildId) -> Bool {
   if not Exec.has_ended(child) and Exec.wait_without_reaping(child) is not :exited { return false }
@@ -19,29 +24,36 @@ pub fn wait_for(child: exec.ChildId) -> Bool {
   ProcessControl.wait_for_exit(traced.pid, traced.start_time) is :exited
 }
 
-// Reaps the process if it has ended, and says how it did. That's `:timed_out` if it's still
-// running, and `:gone` if it was reaped earlier.
-pub fn reap(child: exec.ChildId) -> exec.StopResult {
-  claim if result is :exited(0) { exec.wait_for_end returned :exited(0) }
+// Reaps the process if it has ended.
+pub fn reap(child: exec.ChildId) -> Status {
+  claim if result is :ended(:exited(0)) { exec.wait_for_end returned :exited(0) }
 
   if not Exec.has_ended(child) or descendants.find_paused(Exec.pid(child)) is not none {
-    return :timed_out
+    return :running
   }
 
   Exec.defer_reaping(child, false)
-  ending = tasks.uncanceled(longest_reap, () => exec.wait_for_end(child))
-  if ending is :timed_out { Exec.defer_reaping(child, true) }
-  ending
+  match tasks.uncanceled(longest_reap, () => exec.wait_for_end(child)) {
+    :exited(code) => :ended(:exited(code))
+    :killed(signal) => :ended(:killed(signal))
+    :gone => :reaped_earlier
+    :timed_out => {
+      Exec.defer_reaping(child, true)
+      :running
+    }
+  }
 }
 
 // Waits for the process to end, and reaps it. This looks even if the wait was cut short, since a
 // hold-up may have kept it from seeing the end.
-pub fn wait_and_reap(child: exec.ChildId) -> exec.StopResult {
+pub fn wait_and_reap(child: exec.ChildId) -> Status {
   loop {
     has_ended = wait_for(child)
-    ending = reap(child)
-    if ending is not :timed_out or not has_ended or tasks.is_canceled() { return ending }
+    status = reap(child)
+    if status is not :running or not has_ended or tasks.is_canceled() { return status }
   }
 }
 
+// A process keeps its pid after it exits, until it's reaped. From then on, `Exec.pid` gives 0,
+// which no process has.
 pub fn is_reaped(child: exec.ChildId) -> Bool { Exec.pid(child) == 0 }

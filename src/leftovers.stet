@@ -164,7 +164,7 @@ fn wait_for_groups(groups: [Group], find_members: fn() -> List<Descendant>) -> B
   }
 }
 
-fn reap_if_ended(child: exec.ChildId) -> Bool { exits.reap(child) is not :timed_out }
+fn reap_if_ended(child: exec.ChildId) -> Bool { exits.reap(child) is not :running }
 
 // Runs `work` to its end even after Ctrl-C, and lets the processes print meanwhile.
 fn while_stopping<E>(work: fn() fails E) {

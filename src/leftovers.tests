@@ -71,7 +71,7 @@ test "a reaped service's group gets SIGTERM, but nothing that has its pid since"
   :started(started) = exec.start("mount", exec.Start { group: :new_group }) else panic("it runs")
   child = Launched.keep_child(started)
   group = Exec.pid(child)
-  expect exits.wait_for(child) and exits.reap(child) is :exited(0)
+  expect exits.wait_for(child) and exits.reap(child) is :ended(:exited(0))
 
   occupant = each(Occupant.all)
   (pid, parent) = match occupant {

@@ -6,10 +6,11 @@ import tasks
 import ./breakdown { Micros }
 import ./changes
 import ./exits
+import ./failures { NotReady }
 import ./goal { Verdict }
 import ./leftovers { CleanupError, Leftovers }
 import ./plan { Plan }
-import ./process { Launched, Launches, NotReady, Timing }
+import ./process { Launched, Launches, Timing }
 import ./recording { Recording }
 import ./report
 import ./signals
@@ -121,13 +122,6 @@ fn measure_and_clean_up(
   }
 }
 
-fn explain(failure: NotReady) {
-  Log.line("whylate: {failure.service} {failure.reason}")
-  if not failure.last_words.is_empty() {
-    io.print_error("Its output ended with:\n{failure.last_words}")
-  }
-}
-
 fn main() -> u8 {
   claim never uses start.measure except [measure_and_clean_up]
   claim never uses Exec.wait except [exits.reap]  // Any other wait could hang on a traced process.
@@ -181,7 +175,7 @@ fn run_live(source: [u8], options: Options) -> u8 {
   (measured, received) = signals.until_fatal(leftovers.longest_cleanup * 2, () => {
     some(measure_starts(services, options)) catch e {
       match e {
-        NotReady(failure) => if not tasks.is_canceled() { explain(failure) }
+        NotReady(failure) => if not tasks.is_canceled() { failure.explain() }
         CleanupError(cause) => Log.line("whylate: {cause}")
         tasks.StopReport(cause) => if not tasks.is_canceled() {
           Log.line("whylate: the start was abandoned: {cause.reason}")

@@ -1,12 +1,11 @@
 // Launches a service's process, and listens to it.
 import exec
 import net
-import sockets
-import system
 import tasks
 import ./breakdown { Breakdown, added_up }
 import ./descendants { Pid }
-import ./exits
+import ./exits { Ending }
+import ./failures { NotReady, Reason }
 import ./heartbeat { Heartbeat }
 import ./notify { NotifySocket }
 import ./output { Output }
@@ -26,33 +25,6 @@ pub data Timing { interval: Duration, timeout: Duration }
 
 pub data Ready { at: MonotonicTime, startup: Breakdown }
 
-pub data NotReady { service: Text, reason: Reason, last_words: Text = "" }
-
-pub type Reason =
-  | not_a_program
-  | not_launched(system.FsError)
-  | no_socket(sockets.SocketError)
-  | not_sampled(threads.SampleError)
-  | exited(Int)
-  | killed(Int)
-  | timed_out(Duration)
-  | interrupted
-
-pub Reason is Shown {
-  fn text(self) -> LogLine {
-    match self {
-      :not_a_program => "couldn't be launched: its command isn't a program"
-      :not_launched(cause) => "couldn't be launched: {cause}"
-      :no_socket(cause) => "couldn't be given a socket to notify: {cause}"
-      :not_sampled(cause) => "couldn't be sampled: {cause}"
-      :exited(code) => "exited with code {code} before it was ready"
-      :killed(signal) => "was killed by signal {signal} before it was ready"
-      :timed_out(limit) => "wasn't ready within {limit}"
-      :interrupted => "was interrupted"
-    }
-  }
-}
-
 // What the profiler listens to for a service's ready signal.
 type Signal = notify(socket: net.SocketId, address: Text) | exit | prints(Text)
 
@@ -67,7 +39,7 @@ pub type ServiceProcess {
 }
 
 // What's kept of a process that was reaped before its service counted as ready.
-data EarlyEnd { ending: exec.StopResult, last_sample: Sample }
+data EarlyEnd { ending: Ending, last_sample: Sample }
 
 // The process group that a command was launched in. Its id outlasts its leader's pid.
 pub data Group { id: Pid, leader: exec.ChildId }
@@ -220,7 +192,7 @@ fn ServiceProcess.becomes_ready(edit self, interval: Duration, time_left: Durati
   claim if succeeds and result {
     ServiceProcess.hears_announcement returned true
       or ServiceProcess.finds_unread_announcement returned true
-      or (@signal is :exit and exits.reap returned :exited(0))
+      or (@signal is :exit and exits.reap returned :ended(:exited(0)))
   }
 
   child = @child
@@ -235,26 +207,25 @@ fn ServiceProcess.becomes_ready(edit self, interval: Duration, time_left: Durati
   if has_announced or (time_left <= 0s and @finds_unread_announcement()) { return true }
   if not has_ended { return false }
 
-  ending = @reap_early()
-  reason: Reason = match ending {
-    :timed_out => return false
-    :exited(0) if @signal is :exit => return true
-    :exited(code) => :exited(code)
-    :killed(signal) => :killed(signal)
-    :gone => panic("nothing else reaps a service that isn't ready")
-  }
-
+  ending = @reap_early() else return false
+  if @signal is :exit and ending is :exited(0) { return true }
   if tasks.limit_waits(read_after_exit, () => @hears_announcement()) { return true }
   if @finds_unread_announcement() { return true }
-  fail @not_ready(reason)
+  fail @not_ready(:ended(ending))
 }
 
-fn ServiceProcess.reap_early(edit self) -> exec.StopResult {
-  claim if succeeds and result is :exited(0) { exits.reap returned :exited(0) }
+// Returns none if the process turns out to be still running.
+fn ServiceProcess.reap_early(edit self) -> Ending? {
+  claim if succeeds and result is some(:exited(0)) { exits.reap returned :ended(:exited(0)) }
 
   last_sample = @sample()
-  ending = exits.reap(@child)
-  if ending is not :timed_out { @early_end = EarlyEnd { ending, last_sample } }
+  ending = match exits.reap(@child) {
+    :running => return none
+    :ended(how) => how
+    :reaped_earlier => panic("nothing else reaps a service that isn't ready")
+  }
+
+  @early_end = EarlyEnd { ending, last_sample }
   ending
 }
 
@@ -305,11 +276,11 @@ pub fn watch_for_late_failures() {
 }
 
 fn watch_for_failure(service: Name, child: exec.ChildId) {
-  warn_if_failed(service, exits.wait_and_reap(child))
+  if exits.wait_and_reap(child) is :ended(ending) { warn_if_failed(service, ending) }
 }
 
-fn warn_if_failed(service: Name, ending: exec.StopResult) {
-  if ending is not :exited(0) | :timed_out | :gone { Warned.warn_of_failure(service) }
+fn warn_if_failed(service: Name, ending: Ending) {
+  if ending is not :exited(0) { Warned.warn_of_failure(service) }
 }
 
 // Runs `work`, and meanwhile reads from the processes that were launched before it.

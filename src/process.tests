@@ -45,13 +45,13 @@ test "a marker that's longer than the kept output is found in pieces" {
 }
 
 test "an exit is no substitute for the marker" {
-  expect profile_script(:prints("up"), Script {}) fails NotReady { reason: :exited(0), .. }
+  expect profile_script(:prints("up"), Script {}) fails NotReady { reason: :ended(:exited(0)), .. }
 }
 
 test "a failure has the service's last words" {
   expect profile_script(:exit, Script { code: 3, steps: [:stderr("no card\n")] }) fails NotReady {
     service: "maps",
-    reason: :exited(3),
+    reason: :ended(:exited(3)),
     last_words: "no card",
   }
 }

@@ -3,10 +3,11 @@ import exec
 import semaphore
 import tasks
 import ./breakdown { Breakdown }
+import ./failures { NotReady }
 import ./heartbeat { Beats, Heartbeat }
 import ./leftovers
 import ./plan { CommandLine, Plan, Service }
-import ./process { NotReady, ServiceProcess, Timing }
+import ./process { ServiceProcess, Timing }
 import ./turns { Turns }
 import ./warnings { Warned, Warnings }
 

@@ -70,9 +70,9 @@ test "a service is launched when its last prerequisite is ready, and all stay up
 test "a failed service stops the others, and what needs it is never launched" {
   services = scooter()
   Exec.register("maps", Script { code: 1, steps: [:sleep(80ms)] })
-  expect measure_and_stop(services, usual_timing) fails process.NotReady {
+  expect measure_and_stop(services, usual_timing) fails NotReady {
     service: "maps",
-    reason: :exited(1),
+    reason: :ended(:exited(1)),
     ..,
   }
 
@@ -85,10 +85,11 @@ test "the service that timed out is named, even if another fails while it's bein
   Exec.register("maps", Script { steps: [:sleep(24h)], ignores_signals: true })
   Exec.register("bus", Script { steps: [:sleep(700ms), :stdout("up"), :sleep(24h)] })
   Exec.register("radio", Script { code: 7, steps: [:sleep(700ms)] })
-  expect measure_and_stop(services, Timing {
-    interval: 100ms,
-    timeout: 1s,
-  }) fails process.NotReady { service: "maps", reason: :timed_out(_), .. }
+  expect measure_and_stop(services, Timing { interval: 100ms, timeout: 1s }) fails NotReady {
+    service: "maps",
+    reason: :timed_out(_),
+    ..,
+  }
 }
 
 test "a start keeps its warnings, with the failures in the order that they came" {
@@ -121,10 +122,7 @@ test "whatever else fails, a prerequisite that's never ready holds back the scre
   services = scooter()
   Exec.register("maps", Script { steps: [:stdout("loading"), :sleep(24h)] })
   simulate(() => {
-    expect measure_and_stop(services, Timing {
-      interval: 100ms,
-      timeout: 1s,
-    }) fails process.NotReady { .. }
+    expect measure_and_stop(services, Timing { interval: 100ms, timeout: 1s }) fails NotReady { .. }
   })
 
   expect not launched().contains("screen")
@@ -185,7 +183,7 @@ test "the first failure ends the whole start, however slowly its services stop" 
 
   began_at = Clock.monotonic()
   timing = Timing { interval: 100ms, timeout: 1s }
-  expect measure_and_stop(services, timing) fails process.NotReady { service: "maps", .. }
+  expect measure_and_stop(services, timing) fails NotReady { service: "maps", .. }
   expect Clock.monotonic() - began_at <= timing.timeout + leftovers.grace
 }
 
