@@ -6,7 +6,7 @@ limits src/main.stet
   may edit $--save
   // The list of services names the commands.
   may run anything
-  only src/process may use exec.any_program
+  only src/launches may use exec.any_program
   // It only listens on Unix sockets, but their names are random and so can't be listed.
   may listen on anything
   only src/notify may use net.any_named_socket, network except network.io

@@ -5,9 +5,9 @@ import sockets
 import system
 import tasks
 import unix
-import ./descendants { Descendant }
+import ./descendants { Descendant, Pid }
 import ./exits
-import ./process { Group, Launched }
+import ./launches { Launched }
 import ./stopwatch { Stopwatch }
 
 // How long a process has to clean up, between SIGTERM and SIGKILL.
@@ -82,10 +82,12 @@ pub fn Leftovers.stop_all(self) {
   while_stopping(() => @stop_orphans())
 }
 
+data Group { id: Pid, leader: exec.ChildId }
+
 // Stops each command that has been launched, and its process group. It only kills the processes
 // that had the SIGTERM, and leaves any that began later for `stop_all`.
 pub fn stop_groups() {
-  groups = Launched.take_groups()
+  groups = Launched.take_for_stopping().map(each => Group { id: each.group, leader: each.child })
   while_stopping(() => {
     asked = members_of(groups)
     occupied = Set.of(asked.map(member => member.group))
@@ -168,7 +170,7 @@ fn reap_if_ended(child: exec.ChildId) -> Bool { exits.reap(child) is not :runnin
 
 // Runs `work` to its end even after Ctrl-C, and lets the processes print meanwhile.
 fn while_stopping<E>(work: fn() fails E) {
-  tasks.uncanceled(forever, () => process.while_draining(work))
+  tasks.uncanceled(forever, () => launches.while_draining(work))
 }
 
 // Sends each orphan and its descendants SIGTERM, and each of them SIGKILL after its own grace.

@@ -1,14 +1,21 @@
 import exec { FakeChildren, FakeExec, FakeStreams, Orphan, Script, Scripts }
+import semaphore
 import sim
 import unix { Children, FakeProcess }
 import ./fake_machine
+import ./heartbeat { Beats, Heartbeat }
+import ./launches { Launch }
+import ./plan { Service }
+import ./turns { Turns }
 
 with Exec, Scripts = FakeExec.new(),
   Net = FakeStreams.new(),
   Children = FakeChildren.new(),
   Process, ProcessControl = FakeProcess.new(),
   Fs, Disk, FileInfo, FileControl = fake_machine.disk_with_proc(),
-  Launched = process.Launches()
+  Launched = launches.Launches(),
+  Heartbeat = Beats(),
+  Turns = semaphore.Semaphore.new(1)
 
 test "leftovers are stopped, by force if need be, and earlier children are spared" {
   Exec.orphans.push(Orphan { pid: 10, is_running: true })
@@ -68,9 +75,8 @@ type Occupant = its_worker | later_child | stranger | strangers_worker
 
 test "a reaped service's group gets SIGTERM, but nothing that has its pid since" {
   Exec.register("mount", Script {})
-  :started(started) = exec.start("mount", exec.Start { group: :new_group }) else panic("it runs")
-  child = Launched.keep_child(started)
-  group = Exec.pid(child)
+  Launch { child, group, .. } =
+    launches.launch(Service { name: "mount", command: ["mount"], ready: :exit })
   expect exits.wait_for(child) and exits.reap(child) is :ended(:exited(0))
 
   occupant = each(Occupant.all)

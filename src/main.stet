@@ -8,9 +8,10 @@ import ./changes
 import ./exits
 import ./failures { NotReady }
 import ./goal { Verdict }
+import ./launches { Launched, Launches }
 import ./leftovers { CleanupError, Leftovers }
 import ./plan { Plan }
-import ./process { Launched, Launches, Timing }
+import ./process { Timing }
 import ./recording { Recording }
 import ./report
 import ./signals

@@ -1,22 +1,17 @@
-// Launches a service's process, and listens to it.
+// Waits for a launched service to be ready, and watches it afterward.
 import exec
-import net
 import tasks
 import ./breakdown { Breakdown, added_up }
-import ./descendants { Pid }
 import ./exits { Ending }
 import ./failures { NotReady, Reason }
 import ./heartbeat { Heartbeat }
-import ./notify { NotifySocket }
-import ./output { Output }
-import ./plan { Name, Service }
+import ./launches { Launch, Launched }
+import ./listener { Listener }
+import ./plan { Name }
 import ./recorder { Recorder, Sample }
 import ./threads
 import ./turns
 import ./warnings { Warned }
-
-// How long to go on reading after an exit, for a ready signal that was sent just before it.
-const read_after_exit = 100ms
 
 // How long after the last ready signal a service's failure still gets a warning.
 const watch_after_start = 100ms
@@ -25,122 +20,13 @@ pub data Timing { interval: Duration, timeout: Duration }
 
 pub data Ready { at: MonotonicTime, startup: Breakdown }
 
-// What the profiler listens to for a service's ready signal.
-type Signal = notify(socket: net.SocketId, address: Text) | exit | prints(Text)
-
-pub type ServiceProcess {
-  name: Name,
-  signal: Signal,
-  child: exec.ChildId,
-  output: Output,
-  launched_at: MonotonicTime,
-  timeout_clock_at_launch: Duration,
-  early_end: EarlyEnd? = none,
-}
+pub type ServiceProcess { launch: Launch, listener: Listener, early_end: EarlyEnd? = none }
 
 // What's kept of a process that was reaped before its service counted as ready.
 data EarlyEnd { ending: Ending, last_sample: Sample }
 
-// The process group that a command was launched in. Its id outlasts its leader's pid.
-pub data Group { id: Pid, leader: exec.ChildId }
-
-// Owns a start's processes and their sockets until its cleanup is over. Dropping a Child, as a
-// panic would, kills its whole group and closes the pipe that its daemons print to.
-pub shared port Launched = Launches {
-  keep_socket,
-  keep_child,
-  add,
-  children,
-  processes,
-  take_groups,
-}
-
-pub type Launches {
-  kept_sockets: List<NotifySocket> = [],
-  kept_children: List<exec.Child> = [],
-  added: List<ServiceProcess> = [],
-  groups: List<Group> = [],
-}
-
-pub fn Launches.new() -> Launches { Launches {} }
-
-fn Launches.keep_socket(edit self, take opened: NotifySocket) -> Signal {
-  signal: Signal = :notify(opened.socket.id(), opened.address)
-  @kept_sockets.push(opened)
-  signal
-}
-
-fn Launches.keep_child(edit self, take child: exec.Child) -> exec.ChildId {
-  id = child.id()
-  @groups.push(Group { id: Exec.pid(id), leader: id })
-  @kept_children.push(child)
-  id
-}
-
-fn Launches.add(edit self, take running: ServiceProcess) { @added.push(running) }
-fn Launches.children(self) -> List<exec.ChildId> { @kept_children.map(child => child.id()) }
-fn Launches.processes(self) -> List<ServiceProcess> { @added }
-
-// Returns each group once, so that `reset`'s isn't stopped again.
-fn Launches.take_groups(edit self) -> List<Group> { replace(edit @groups, []) }
-
-pub fn launch(service: Service) -> ServiceProcess {
-  claim before launch_now(launched) { launched == service }
-
-  turns.take_turn(() => launch_now(service)) catch tasks.CancelReason(_) {
-    fail NotReady { service: service.name, reason: :interrupted }
-  }
-}
-
-fn launch_now(service: Service) -> ServiceProcess {
-  signal: Signal = match service.ready {
-    :notify => Launched.keep_socket(NotifySocket.open() catch e {
-      fail NotReady { service: service.name, reason: :no_socket(e) }
-    })
-    :exit => :exit
-    :prints(marker) => :prints(marker)
-  }
-
-  // If the profiler has a NOTIFY_SOCKET of its own, no service should send to it.
-  variable = if signal is :notify(_, address) {
-    exec.any_env("NOTIFY_SOCKET", address)
-  } else {
-    exec.unset("NOTIFY_SOCKET")
-  }
-
-  // With `group: :tree`, a helper would reap the process before its last sample could be taken.
-  options = exec.Start {
-    output: :pipe,
-    error: :same_as_output,
-    group: :new_group,
-    settings: [variable],
-  }
-
-  command = exec.any_program(service.command[0], service.command[1..])
-  timeout_clock_at_launch = Heartbeat.read_timeout_clock()
-  launched_at = Clock.monotonic()
-
-  // A cancel during the launch would kill the process with no SIGTERM.
-  child = match as_cleanup(() => exec.start(command, options)) {
-    :started(started) => Launched.keep_child(started)
-    :not_runnable => fail NotReady { service: service.name, reason: :not_a_program }
-    :failed(cause) => fail NotReady { service: service.name, reason: :not_launched(cause) }
-  }
-
-  // This keeps the process in /proc after it exits, until `exits.reap`.
-  Exec.defer_reaping(child, true)
-  pipe = Exec.stream(child, :output) else panic("the output is a pipe")
-  running = ServiceProcess {
-    name: service.name,
-    signal,
-    child,
-    output: Output(pipe),
-    launched_at,
-    timeout_clock_at_launch,
-  }
-
-  Launched.add(copy running)
-  running
+pub fn ServiceProcess.new(launch: Launch) -> ServiceProcess {
+  ServiceProcess { launch, listener: launch.listener() else panic("`launch` checked the pipe") }
 }
 
 // Samples the main thread until the ready signal. The startup is counted from `released_at`, when
@@ -160,7 +46,7 @@ pub fn ServiceProcess.profile(edit self, released_at: MonotonicTime, timing: Tim
   }
 
   var recording = Recorder(timing.interval.micros())
-  deadline = @timeout_clock_at_launch + timing.timeout
+  deadline = @launch.at_on_timeout_clock + timing.timeout
   loop {
     // This is read first, so that a service only times out after a look that began too late.
     time_left = deadline - Heartbeat.read_timeout_clock()
@@ -168,7 +54,7 @@ pub fn ServiceProcess.profile(edit self, released_at: MonotonicTime, timing: Tim
     Heartbeat.beat()
     if tasks.is_canceled() { fail @not_ready(:interrupted) }
     now = Clock.monotonic()
-    age = now - @launched_at
+    age = now - @launch.at
     sample = @sample()
     if is_ready {
       startup = recording.finish(age.micros(), sample, (now - released_at).micros())
@@ -182,7 +68,7 @@ pub fn ServiceProcess.profile(edit self, released_at: MonotonicTime, timing: Tim
 
 fn ServiceProcess.sample(self) -> Sample {
   if @early_end is some(end) { return end.last_sample }
-  threads.sample(Exec.pid(@child)) catch e { fail @not_ready(:not_sampled(e)) }
+  threads.sample(Exec.pid(@launch.child)) catch e { fail @not_ready(:not_sampled(e)) }
 }
 
 // Returns true as soon as the service is ready, or false when time is up or a sample is due. With
@@ -190,27 +76,26 @@ fn ServiceProcess.sample(self) -> Sample {
 // ready.
 fn ServiceProcess.becomes_ready(edit self, interval: Duration, time_left: Duration) -> Bool {
   claim if succeeds and result {
-    ServiceProcess.hears_announcement returned true
-      or ServiceProcess.finds_unread_announcement returned true
-      or (@signal is :exit and exits.reap returned :ended(:exited(0)))
+    Listener.hears_announcement returned true
+      or Listener.finds_unread_announcement returned true
+      or (@launch.announcement is :exit and exits.reap returned :ended(:exited(0)))
   }
 
-  child = @child
+  child = @launch.child
   (has_announced, has_ended, _) = tasks.limit_waits(time_left, () => {
     tasks.race(
-      () => @hears_announcement(),
+      () => @listener.hears_announcement(),
       () => exits.wait_for(child),
       () => wait_for_sample(interval),
     )
   })
 
-  if has_announced or (time_left <= 0s and @finds_unread_announcement()) { return true }
+  if has_announced or (time_left <= 0s and @listener.finds_unread_announcement()) { return true }
   if not has_ended { return false }
 
   ending = @reap_early() else return false
-  if @signal is :exit and ending is :exited(0) { return true }
-  if tasks.limit_waits(read_after_exit, () => @hears_announcement()) { return true }
-  if @finds_unread_announcement() { return true }
+  if @launch.announcement is :exit and ending is :exited(0) { return true }
+  if @listener.hears_announcement_after_exit() { return true }
   fail @not_ready(:ended(ending))
 }
 
@@ -219,7 +104,7 @@ fn ServiceProcess.reap_early(edit self) -> Ending? {
   claim if succeeds and result is some(:exited(0)) { exits.reap returned :ended(:exited(0)) }
 
   last_sample = @sample()
-  ending = match exits.reap(@child) {
+  ending = match exits.reap(@launch.child) {
     :running => return none
     :ended(how) => how
     :reaped_earlier => panic("nothing else reaps a service that isn't ready")
@@ -234,44 +119,20 @@ fn wait_for_sample(interval: Duration) {
   if tasks.sleep(interval) is :woke { turns.give_way() }
 }
 
-// Waits for the service to announce that it's ready. Returns false if the wait is cut short.
-fn ServiceProcess.hears_announcement(edit self) -> Bool {
-  match @signal {
-    :notify(socket, _) =>
-      tasks.race(() => @output.read_until(none), () => notify.receive_ready(socket)).1
-    :exit => @output.read_until(none)
-    :prints(marker) => @output.read_until(marker)
-  }
-}
-
-// Reads what has already arrived, without waiting. A wait whose time ran out may have left some.
-fn ServiceProcess.finds_unread_announcement(edit self) -> Bool {
-  match @signal {
-    :notify(socket, _) => notify.finds_unread_ready(socket)
-    :exit => false
-    :prints(marker) => @output.finds_unread(marker)
-  }
-}
-
-// Reads all that the service prints or sends, so that it never blocks, until the task is canceled.
-fn ServiceProcess.drain(edit self) {
-  while @hears_announcement() and tasks.yield_now() {}
-}
-
 // Keeps reading from a service that's ready, and reaps it if it ends, until the task is canceled.
 // A crash meanwhile leaves its own startup valid, but may change the others', so it's logged.
 pub fn ServiceProcess.keep_listening(edit self) {
-  child = @child
-  name = copy @name
+  child = @launch.child
+  name = copy @launch.service
   if @early_end is some(end) { warn_if_failed(name, end.ending) }
-  _ = tasks.all(() => @drain(), () => watch_for_failure(name, child))
+  _ = tasks.all(() => @listener.drain(), () => watch_for_failure(name, child))
 }
 
 // Gives the services a moment to fail once all are ready, unless they've all ended.
 pub fn watch_for_late_failures() {
-  running = Launched.processes().filter(each => not exits.is_reaped(each.child))
-  while_draining(() => tasks.limit_waits(watch_after_start, () => {
-    tasks.each_index(running.size, at => watch_for_failure(running[at].name, running[at].child))
+  running = Launched.all().filter(each => not exits.is_reaped(each.child))
+  launches.while_draining(() => tasks.limit_waits(watch_after_start, () => {
+    tasks.each_index(running.size, at => watch_for_failure(running[at].service, running[at].child))
   }))
 }
 
@@ -283,15 +144,6 @@ fn warn_if_failed(service: Name, ending: Ending) {
   if ending is not :exited(0) { Warned.warn_of_failure(service) }
 }
 
-// Runs `work`, and meanwhile reads from the processes that were launched before it.
-pub fn while_draining<R: Any, E>(work: fn() -> R fails E) -> R {
-  tasks.cancel_when(work, () => {
-    var launched = Launched.processes()
-    tasks.each(edit launched, (_, edit running) => running.drain())
-    _ = tasks.sleep(forever)  // There may be none, and returning would cancel the work.
-  })
-}
-
 fn ServiceProcess.not_ready(self, take reason: Reason) -> NotReady {
-  NotReady { service: @name, reason, last_words: @output.last_words() }
+  NotReady { service: @launch.service, reason, last_words: @listener.last_words() }
 }

@@ -5,6 +5,7 @@ import tasks
 import ./breakdown { Breakdown }
 import ./failures { NotReady }
 import ./heartbeat { Beats, Heartbeat }
+import ./launches
 import ./leftovers
 import ./plan { CommandLine, Plan, Service }
 import ./process { ServiceProcess, Timing }
@@ -48,8 +49,8 @@ fn ReadyTimes.is_complete(self) -> Bool { @ready_at.size == @count }
 // Returns each service's startup once all are ready, or fails as soon as one doesn't become ready.
 // Either way, it leaves them running.
 pub fn measure(plan: Plan, timing: Timing, number: Int) -> Measurement {
-  claim never uses process.launch except [run_reset, run_service]
-  claim never uses exec.start except [process.launch]
+  claim never uses launches.launch except [run_reset, run_service]
+  claim never uses exec.start except [launches.launch]
   claim never uses Progress.mark_ready except [run_service]
   claim if succeeds {
     result.startups.size == plan.services.size and run_service never failed
@@ -66,7 +67,7 @@ pub fn measure(plan: Plan, timing: Timing, number: Int) -> Measurement {
     if plan.reset is some(command) { heartbeat.while_beating(() => run_reset(command, timing)) }
 
     // `reset` may have left a daemon that prints.
-    startups = process.while_draining(() => heartbeat.while_beating(() => {
+    startups = launches.while_draining(() => heartbeat.while_beating(() => {
       with Progress = ReadyTimes { began_at: Clock.monotonic(), count: plan.services.size } {
         tasks.map_index(plan.services.size, service => run_service(plan, service, timing))
       }
@@ -83,14 +84,14 @@ pub fn measure(plan: Plan, timing: Timing, number: Int) -> Measurement {
 
 fn run_reset(command: CommandLine, timing: Timing) {
   began_at = Clock.monotonic()
-  var running = process.launch(Service { name: "reset", command, ready: :exit })
+  var running = ServiceProcess(launches.launch(Service { name: "reset", command, ready: :exit }))
   _ = running.profile(began_at, timing)
   leftovers.stop_groups()
 }
 
 fn run_service(plan: Plan, service: Size, timing: Timing) -> Breakdown {
   // It's launched only once all of its prerequisites are ready, and is timed from then.
-  claim before process.launch(launched) {
+  claim before launches.launch(launched) {
     launched == plan.services[service]
       and Progress.released_at(plan.prerequisites.needs[service]) returned some(_)
   }
@@ -114,7 +115,7 @@ fn run_service(plan: Plan, service: Size, timing: Timing) -> Breakdown {
   :ok(released_at) = progress_made.wait_for_item(() => Progress.released_at(needs))
     else fail NotReady { service: plan.services[service].name, reason: :interrupted }
 
-  var running = process.launch(plan.services[service])
+  var running = ServiceProcess(launches.launch(plan.services[service]))
   ready = running.profile(released_at, timing)
   Progress.mark_ready(service, ready.at)
   tasks.cancel_when(

@@ -3,8 +3,8 @@ import sim
 import unix { Children, FakeProcess }
 import ./drawn_needs
 import ./fake_machine
+import ./launches { Launched, Launches }
 import ./plan { Service }
-import ./process { Launched, Launches }
 import ./timeline { Prerequisites, Timeline }
 
 with Exec, Scripts = FakeExec.new(),
