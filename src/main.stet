@@ -11,7 +11,7 @@ import ./goal { Verdict }
 import ./launches { Launched, Launches }
 import ./leftovers { CleanupError, Leftovers }
 import ./plan { Plan }
-import ./process { Timing }
+import ./readiness { Timing }
 import ./recording { Recording }
 import ./report
 import ./signals

@@ -5,10 +5,11 @@ import tasks
 import ./breakdown { Breakdown }
 import ./failures { NotReady }
 import ./heartbeat { Beats, Heartbeat }
+import ./late_failures
 import ./launches
 import ./leftovers
 import ./plan { CommandLine, Plan, Service }
-import ./process { ServiceProcess, Timing }
+import ./readiness { Timing }
 import ./turns { Turns }
 import ./warnings { Warned, Warnings }
 
@@ -76,7 +77,7 @@ pub fn measure(plan: Plan, timing: Timing, number: Int) -> Measurement {
       fail e
     }
 
-    process.watch_for_late_failures()
+    late_failures.watch_after_start()
     heartbeat.warn_if_held_up(number)
     Measurement { startups, warnings: Warned.so_far() }
   }
@@ -84,8 +85,8 @@ pub fn measure(plan: Plan, timing: Timing, number: Int) -> Measurement {
 
 fn run_reset(command: CommandLine, timing: Timing) {
   began_at = Clock.monotonic()
-  var running = ServiceProcess(launches.launch(Service { name: "reset", command, ready: :exit }))
-  _ = running.profile(began_at, timing)
+  launch = launches.launch(Service { name: "reset", command, ready: :exit })
+  _ = readiness.profile(launch, began_at, timing)
   leftovers.stop_groups()
 }
 
@@ -96,7 +97,7 @@ fn run_service(plan: Plan, service: Size, timing: Timing) -> Breakdown {
       and Progress.released_at(plan.prerequisites.needs[service]) returned some(_)
   }
 
-  claim before ServiceProcess.profile(_, since, _) {
+  claim before readiness.profile(_, since, _) {
     any Progress.released_at(asked) returned time {
       asked == plan.prerequisites.needs[service] and time == since
     }
@@ -104,22 +105,22 @@ fn run_service(plan: Plan, service: Size, timing: Timing) -> Breakdown {
 
   // It releases others, and counts as measured, only once it's ready itself.
   claim before Progress.mark_ready(marked, at) {
-    marked == service and any ServiceProcess.profile(_, _, _) returned seen { seen.at == at }
+    marked == service and any readiness.profile(_, _, _) returned seen { seen.at == at }
   }
 
   claim if succeeds {
-    any ServiceProcess.profile(_, _, _) returned seen { seen.startup == result }
+    any readiness.profile(_, _, _) returned seen { seen.startup == result }
   }
 
   needs = plan.prerequisites.needs[service]
   :ok(released_at) = progress_made.wait_for_item(() => Progress.released_at(needs))
     else fail NotReady { service: plan.services[service].name, reason: :interrupted }
 
-  var running = ServiceProcess(launches.launch(plan.services[service]))
-  ready = running.profile(released_at, timing)
+  launch = launches.launch(plan.services[service])
+  ready = readiness.profile(launch, released_at, timing)
   Progress.mark_ready(service, ready.at)
   tasks.cancel_when(
-    () => running.keep_listening(),
+    () => late_failures.watch_during_start(launch, ready.ending),
     () => { _ = progress_made.wait_until(() => Progress.is_complete()) },
   )
   Heartbeat.beat()

@@ -4,7 +4,7 @@ import sim
 import unix { FakeProcess }
 import ./fake_machine
 import ./heartbeat { Beats, Heartbeat }
-import ./launches { Launches }
+import ./launches { Launched, Launches }
 import ./plan { ReadySignal, Service }
 import ./turns { Turns }
 
@@ -19,8 +19,8 @@ with Exec, Scripts = FakeExec.new(),
 fn profile_script(ready: ReadySignal, script: Script) -> Breakdown {
   sim.set_max_delay(0ms)
   Exec.register("maps", script)
-  var running = ServiceProcess(launches.launch(Service { name: "maps", command: ["maps"], ready }))
-  running.profile(running.launch.at, Timing { interval: 10ms, timeout: 1s }).startup
+  launch = launches.launch(Service { name: "maps", command: ["maps"], ready })
+  profile(launch, launch.at, Timing { interval: 10ms, timeout: 1s }).startup
 }
 
 test "a service is sampled until it exits" {
