@@ -1,13 +1,13 @@
 // Stops what a start leaves running, which would skew the next: first the services' process groups,
 // and then the rest, such as a daemon that has left its group.
 import exec
-import sockets
 import system
 import tasks
 import unix
 import ./descendants { Descendant, Pid }
 import ./exits
 import ./launches { Launched }
+import ./orphans
 import ./stopwatch { Stopwatch }
 
 // How long a process has to clean up, between SIGTERM and SIGKILL.
@@ -23,7 +23,6 @@ const give_up_after = last_sigterm + grace * 2
 pub const longest_cleanup = grace * 4 + give_up_after
 
 const poll_interval = 5ms
-const max_reaped_at_once = 1000  // A flood of exits mustn't keep the profiler from its other work.
 
 pub type CleanupError = untracked(system.FsError) | still_running(pid: Int)
 
@@ -44,36 +43,6 @@ pub type Leftovers { inherited: List<Int> }
 pub fn Leftovers.track() -> Leftovers {
   if Exec.adopt_orphans() is :failed(cause) { fail CleanupError.untracked(cause) }
   Leftovers { inherited: adopted() }
-}
-
-// Runs `work`, and meanwhile reaps each orphan that exits, as init would. A service may be waiting
-// for one to go.
-pub fn while_reaping<R: Owned, E>(work: fn() -> R fails E) -> R {
-  sockets.receive_signals([:chld], signals => tasks.cancel_when(work, () => {
-    while signals.next() is not none { _ = reap_orphans() }
-  }))
-}
-
-// Returns the pids of those that had exited, or were traced and had stopped. `Exec.reap` alone
-// would stop at a service that has done either. If one is missed here, `stop_all` gets it.
-fn reap_orphans() -> List<Int> {
-  :ok(pids) = Exec.unreaped() else return []
-  for pid in pids.filter(pid => descendants.find_paused(pid) is none) {
-    if Exec.take_adopted(pid) is :ok(orphan) { _ = exits.reap(orphan.id()) }
-  }
-
-  pids + reap_traced()
-}
-
-// Does what a tracer has to. A process can't finish exiting until its traced threads are reaped,
-// and `Exec.adopted` leaves out a traced orphan until its stop has been collected in the same way.
-fn reap_traced() -> List<Int> {
-  var pids = List<Int>()
-  while pids.size < max_reaped_at_once and Exec.reap() is :exited(pid, _) | :killed(pid, _) {
-    pids.push(pid)
-  }
-
-  pids
 }
 
 // The daemons go last, since a service may need one in order to save its state.
@@ -152,7 +121,7 @@ fn is_reused(group: Group) -> Bool { exits.is_reaped(group.leader) and Process.i
 fn wait_for_groups(groups: [Group], find_members: fn() -> List<Descendant>) -> Bool {
   var watch = Stopwatch.start(), members = List<Descendant>()
   loop {
-    _ = reap_traced()
+    _ = orphans.reap_unowned()
 
     // A search is slow, so the next one waits until all that the last one found have gone.
     while members.last() is some(member) and not member.is_still_in_group() { _ = members.pop() }
@@ -180,7 +149,7 @@ fn Leftovers.stop_orphans(self) {
     // Each one that ends may leave orphans of its own, even while they're being listed.
     stuck = Launched.children().filter(child => not reap_if_ended(child))
     running = stuck.map(child => Exec.pid(child)) + adopted().filter(pid => not @inherited.has(pid))
-    reaped = reap_orphans()
+    reaped = orphans.reap_all()
     found = running.first() else reaped.first() else break
     if watch.elapsed > give_up_after { fail CleanupError.still_running(found) }
 
@@ -205,11 +174,11 @@ fn Leftovers.stop_orphans(self) {
 }
 
 // Sends SIGTERM to these orphans and to their descendants that haven't had it. Returns their pids.
-fn ask_to_stop(orphans: [Int], has_been_asked: fn(Int) -> Bool) -> List<Int> {
+fn ask_to_stop(pids: [Int], has_been_asked: fn(Int) -> Bool) -> List<Int> {
   // They're listed first, which spares a helper that one of them starts in order to stop.
-  family = descendants.families(orphans).filter(each => not has_been_asked(each.pid))
-  var asked = Set.of(orphans)
-  for pid in orphans { _ = Exec.signal_adopted(pid, :term) }
+  family = descendants.families(pids).filter(each => not has_been_asked(each.pid))
+  var asked = Set.of(pids)
+  for pid in pids { _ = Exec.signal_adopted(pid, :term) }
   for each in family {
     if asked.add(each.pid) { each.signal(:term) }
     each.resume()

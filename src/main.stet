@@ -10,6 +10,7 @@ import ./failures { NotReady }
 import ./goal { Verdict }
 import ./launches { Launched, Launches }
 import ./leftovers { CleanupError, Leftovers }
+import ./orphans
 import ./plan { Plan }
 import ./readiness { Timing }
 import ./recording { Recording }
@@ -88,9 +89,7 @@ fn measure_starts(services: Plan, options: Options) -> List<Measurement> {
   var starts = List<Measurement>()
   for number in 1..=options.start_count() {
     if Terminal.is_terminal(:error) { Log.line("start {number} of {options.start_count()}") }
-    starts.push(
-      leftovers.while_reaping(() => measure_and_clean_up(services, timing, number, strays))
-    )
+    starts.push(orphans.while_reaping(() => measure_and_clean_up(services, timing, number, strays)))
   }
 
   starts
