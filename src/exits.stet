@@ -44,6 +44,10 @@ pub fn reap(child: exec.ChildId) -> Status {
   }
 }
 
+pub fn reap_and_list_running(children: [exec.ChildId]) -> List<exec.ChildId> {
+  children.filter(child => reap(child) is :running)
+}
+
 // Waits for the process to end, and reaps it. This looks even if the wait was cut short, since a
 // hold-up may have kept it from seeing the end.
 pub fn wait_and_reap(child: exec.ChildId) -> Status {

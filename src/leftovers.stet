@@ -1,28 +1,24 @@
-// Stops what a start leaves running, which would skew the next: first the services' process groups,
-// and then the rest, such as a daemon that has left its group.
+// Stops what a start leaves running, which would skew the next. The first stage, in groups.stet,
+// stops the services and their process groups. The second, here, stops the rest, such as a daemon
+// that has left its group, and checks that everything has gone.
 import exec
 import system
-import tasks
 import unix
-import ./descendants { Descendant, Pid }
+import ./descendants
 import ./exits
+import ./groups
 import ./launches { Launched }
 import ./orphans
+import ./stopping { grace, poll_interval, while_stopping }
 import ./stopwatch { Stopwatch }
-
-// How long a process has to clean up, between SIGTERM and SIGKILL.
-pub const grace = 2s
 
 // Processes that keep starting others can't all be given time, or the cleanup would never end. So
 // an orphan that turns up later than this is killed at once.
 const last_sigterm = grace * 2
 const give_up_after = last_sigterm + grace * 2
 
-// How long `stop_all` can take: a grace for the groups, one for them to die, both again for a
-// service that has changed its group meanwhile, and then the orphans'.
-pub const longest_cleanup = grace * 4 + give_up_after
-
-const poll_interval = 5ms
+// How long `stop_all` can take.
+pub const longest_cleanup = groups.longest_stop + give_up_after
 
 pub type CleanupError = untracked(system.FsError) | still_running(pid: Int)
 
@@ -47,108 +43,25 @@ pub fn Leftovers.track() -> Leftovers {
 
 // The daemons go last, since a service may need one in order to save its state.
 pub fn Leftovers.stop_all(self) {
-  stop_groups()
-  while_stopping(() => @stop_orphans())
+  groups.stop()
+  while_stopping(() => @stop_the_rest())
 }
 
-data Group { id: Pid, leader: exec.ChildId }
-
-// Stops each command that has been launched, and its process group. It only kills the processes
-// that had the SIGTERM, and leaves any that began later for `stop_all`.
-pub fn stop_groups() {
-  groups = Launched.take_for_stopping().map(each => Group { id: each.group, leader: each.child })
-  while_stopping(() => {
-    asked = members_of(groups)
-    occupied = Set.of(asked.map(member => member.group))
-    in_use = groups.filter(group => not exits.is_reaped(group.leader) or occupied.has(group.id))
-    moved = with_leader_outside(in_use)
-    for group in in_use { ask_group(group) }
-    for member in asked { member.resume() }
-    for group in moved { ask_leader(group) }
-    if wait_for_groups(groups, () => members_of(groups)) { return }
-
-    // One that has moved since may have done so just in time to miss its group's SIGTERM.
-    moved_since = with_leader_outside(in_use).filter(group => not moved.has(group))
-    kill(groups.filter(group => not moved_since.has(group)), asked)
-    for group in moved_since { ask_leader(group) }
-    if not wait_for_groups(moved_since, () => []) { kill(moved_since, []) }
-  })
+// The pids of the profiler's children that have to go. Those are the orphans, and any service whose
+// own process has outlived its SIGKILL.
+fn Leftovers.still_running(self) -> List<Int> {
+  stuck = exits.reap_and_list_running(Launched.children())
+  stuck.map(child => Exec.pid(child)) + adopted().filter(pid => not @inherited.has(pid))
 }
 
-// The groups whose leader is still there, but can't be seen in any of them.
-fn with_leader_outside(groups: [Group]) -> List<Group> {
-  ids = Set.of(groups.map(group => Int(group.id)))
-  groups.filter(group => {
-    not exits.is_reaped(group.leader)
-      and not (descendants.find(group.id) is some(leader) and ids.has(leader.group))
-  })
-}
-
-fn ask_group(group: Group) {
-  if not exits.is_reaped(group.leader) {
-    _ = Exec.signal(group.leader, :term, group: true)
-  } else if not is_reused(group) {
-    _ = ProcessControl.signal_group(group.id, :term)
-  }
-}
-
-fn ask_leader(group: Group) {
-  _ = Exec.signal(group.leader, :term, group: false)
-  if descendants.find(Exec.pid(group.leader)) is some(leader) { leader.resume() }
-}
-
-// Kills the groups' leaders, and those of the members that haven't left, and waits for them to go.
-fn kill(groups: [Group], members: [Descendant]) {
-  for group in groups { _ = Exec.signal(group.leader, :kill, group: false) }
-  for member in members {
-    if member.is_still_in_group() { member.signal(:kill) }
-  }
-
-  _ = wait_for_groups(groups, () => members.filter(member => member.is_still_in_group()))
-}
-
-fn members_of(groups: [Group]) -> List<Descendant> {
-  running = descendants.families([Process.pid()])
-  ids = Set.of(groups.filter(group => not is_reused(group)).map(group => Int(group.id)))
-  running.filter(each => ids.has(each.group))
-}
-
-// Whether another process now has the leader's pid. Linux only gives it out once the group is
-// empty.
-fn is_reused(group: Group) -> Bool { exits.is_reaped(group.leader) and Process.is_alive(group.id) }
-
-// Returns true once the leaders have ended and no member is found, or false after the grace.
-fn wait_for_groups(groups: [Group], find_members: fn() -> List<Descendant>) -> Bool {
-  var watch = Stopwatch.start(), members = List<Descendant>()
-  loop {
-    _ = orphans.reap_unowned()
-
-    // A search is slow, so the next one waits until all that the last one found have gone.
-    while members.last() is some(member) and not member.is_still_in_group() { _ = members.pop() }
-    if groups.count(group => reap_if_ended(group.leader)) == groups.size and members.is_empty() {
-      members = find_members()
-      if members.is_empty() { return true }
-    }
-
-    if watch.elapsed >= grace { return false }
-    watch.sleep(poll_interval)
-  }
-}
-
-fn reap_if_ended(child: exec.ChildId) -> Bool { exits.reap(child) is not :running }
-
-// Runs `work` to its end even after Ctrl-C, and lets the processes print meanwhile.
-fn while_stopping<E>(work: fn() fails E) {
-  tasks.uncanceled(forever, () => launches.while_draining(work))
-}
-
-// Sends each orphan and its descendants SIGTERM, and each of them SIGKILL after its own grace.
-fn Leftovers.stop_orphans(self) {
+// Sends SIGTERM to what's still running and to its descendants, and SIGKILL to each after its own
+// grace. A stuck service has had both, and `Exec.signal_adopted` doesn't reach it. But its
+// descendants are asked to stop, and the cleanup fails if it never ends.
+fn Leftovers.stop_the_rest(self) {
   var watch = Stopwatch.start(), kill_at = Map<Int, Duration>()
   loop {
     // Each one that ends may leave orphans of its own, even while they're being listed.
-    stuck = Launched.children().filter(child => not reap_if_ended(child))
-    running = stuck.map(child => Exec.pid(child)) + adopted().filter(pid => not @inherited.has(pid))
+    running = @still_running()
     reaped = orphans.reap_all()
     found = running.first() else reaped.first() else break
     if watch.elapsed > give_up_after { fail CleanupError.still_running(found) }
@@ -173,7 +86,7 @@ fn Leftovers.stop_orphans(self) {
   }
 }
 
-// Sends SIGTERM to these orphans and to their descendants that haven't had it. Returns their pids.
+// Sends SIGTERM to these children and to their descendants that haven't had it. Returns their pids.
 fn ask_to_stop(pids: [Int], has_been_asked: fn(Int) -> Bool) -> List<Int> {
   // They're listed first, which spares a helper that one of them starts in order to stop.
   family = descendants.families(pids).filter(each => not has_been_asked(each.pid))

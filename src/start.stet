@@ -4,10 +4,10 @@ import semaphore
 import tasks
 import ./breakdown { Breakdown }
 import ./failures { NotReady }
+import ./groups
 import ./heartbeat { Beats, Heartbeat }
 import ./late_failures
 import ./launches
-import ./leftovers
 import ./plan { CommandLine, Plan, Service }
 import ./readiness { Timing }
 import ./turns { Turns }
@@ -87,7 +87,7 @@ fn run_reset(command: CommandLine, timing: Timing) {
   began_at = Clock.monotonic()
   launch = launches.launch(Service { name: "reset", command, ready: :exit })
   _ = readiness.profile(launch, began_at, timing)
-  leftovers.stop_groups()
+  groups.stop()
 }
 
 fn run_service(plan: Plan, service: Size, timing: Timing) -> Breakdown {

@@ -5,6 +5,7 @@ import ./drawn_needs
 import ./fake_machine
 import ./launches { Launched, Launches }
 import ./plan { Service }
+import ./stopping { grace }
 import ./timeline { Prerequisites, Timeline }
 
 with Exec, Scripts = FakeExec.new(),
@@ -18,11 +19,11 @@ const usual_timing = Timing { interval: 10ms, timeout: 1h }
 fn measure_and_stop(services: Plan, timing: Timing) -> List<Breakdown> {
   with Launched = Launches() {
     measured = measure(services, timing, number: 1) catch e {
-      leftovers.stop_groups()
+      groups.stop()
       fail e
     }
 
-    leftovers.stop_groups()
+    groups.stop()
     measured.startups
   }
 }
@@ -115,7 +116,7 @@ test "a service that ignores SIGTERM is killed" {
   began_at = Clock.monotonic()
   _ = measure_and_stop(services, usual_timing)
   expect Exec.signals.has(:kill)
-  expect leftovers.grace <= Clock.monotonic() - began_at < leftovers.grace + 1s
+  expect grace <= Clock.monotonic() - began_at < grace + 1s
 }
 
 test "whatever else fails, a prerequisite that's never ready holds back the screen" {
@@ -184,7 +185,7 @@ test "the first failure ends the whole start, however slowly its services stop" 
   began_at = Clock.monotonic()
   timing = Timing { interval: 100ms, timeout: 1s }
   expect measure_and_stop(services, timing) fails NotReady { service: "maps", .. }
-  expect Clock.monotonic() - began_at <= timing.timeout + leftovers.grace
+  expect Clock.monotonic() - began_at <= timing.timeout + grace
 }
 
 const launch_time = 1ms
