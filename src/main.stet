@@ -2,20 +2,15 @@
 // if a start missed the goal, and with 101 if the report or the recording can't be written.
 import cli
 import io
-import tasks
 import ./breakdown { Micros }
 import ./changes
 import ./exits
-import ./failures { NotReady }
 import ./goal { Verdict }
-import ./launches { Launched, Launches }
-import ./leftovers { CleanupError, Leftovers }
-import ./orphans
+import ./live { StartCount }
 import ./plan { Plan }
 import ./readiness { Timing }
 import ./recording { Recording }
 import ./report
-import ./signals
 import ./start { Measurement }
 import ./summary { Average, Summary }
 
@@ -50,7 +45,6 @@ Options is cli.Cli {
   goal as "--goal DURATION"
 }
 
-type StartCount = Int where it >= 1
 type Period = Duration where it > 0s, "must be more than 0s"
 
 fn Options.start_count(self) -> StartCount { @starts else 3 }
@@ -74,56 +68,8 @@ fn Options.saves_over_list(self) -> Bool {
   io.is_same_file(file.path(), @services.path()) catch _ { false }
 }
 
-fn measure_starts(services: Plan, options: Options) -> List<Measurement> {
-  claim if succeeds { result.size == options.start_count() }
-
-  // Each start counts once.
-  claim if succeeds {
-    measure_and_clean_up never failed
-      and measure_and_clean_up.calls.size == result.size
-      and every at, times in result { measure_and_clean_up.calls[at].result == times }
-  }
-
-  timing = options.timing()
-  strays = Leftovers.track()
-  var starts = List<Measurement>()
-  for number in 1..=options.start_count() {
-    if Terminal.is_terminal(:error) { Log.line("start {number} of {options.start_count()}") }
-    starts.push(orphans.while_reaping(() => measure_and_clean_up(services, timing, number, strays)))
-  }
-
-  starts
-}
-
-fn measure_and_clean_up(
-  services: Plan,
-  timing: Timing,
-  number: Int,
-  strays: Leftovers,
-) -> Measurement {
-  // However the start ends, the cleanup follows it.
-  claim Leftovers.stop_all called
-  claim before start.measure(_, _, _) { not Leftovers.stop_all called }
-  claim if succeeds {
-    Leftovers.stop_all returned _ and any start.measure(measured, _, _) returned times {
-      measured == services and times == result
-    }
-  }
-
-  with Launched = Launches() {
-    // The start is isolated so that even a panic in it leaves nothing running.
-    measurement = tasks.isolated(() => start.measure(services, timing, number)) catch e {
-      strays.stop_all() catch also { Log.line("whylate: {also}") }
-      fail e
-    }
-
-    strays.stop_all()
-    measurement
-  }
-}
-
 fn main() -> u8 {
-  claim never uses start.measure except [measure_and_clean_up]
+  claim never uses start.measure except [live.measure_and_clean_up]
   claim never uses Exec.wait except [exits.reap]  // Any other wait could hang on a traced process.
   claim never uses summary.summarize except [run_live, replay]
   claim before Console.print(_) { summary.summarize returned _ }
@@ -139,14 +85,16 @@ fn main() -> u8 {
 fn run_live(source: [u8], options: Options) -> u8 {
   // There's a report only if every start and its cleanup succeeded, and it's about those starts.
   claim before summary.summarize(summarized, times, _) {
-    measure_and_clean_up never failed
+    live.measure_and_clean_up never failed
       and (any plan.parse(_) returned parsed {
         any plan.number_services(given) returned numbered {
           given == parsed and numbered == summarized
         }
       })
-      and any measure_starts(started, _) returned measurements {
-        started == summarized and measurements.map(each => each.startups) == times
+      and any live.measure_starts(started, count, _) returned measurements {
+        started == summarized
+          and count == options.start_count()
+          and measurements.map(each => each.startups) == times
       }
   }
 
@@ -171,27 +119,7 @@ fn run_live(source: [u8], options: Options) -> u8 {
     return io.report(2, "whylate: --save would overwrite the list")
   }
 
-  // A signal cancels the start, which then needs long enough to stop its services.
-  (measured, received) = signals.until_fatal(leftovers.longest_cleanup * 2, () => {
-    some(measure_starts(services, options)) catch e {
-      match e {
-        NotReady(failure) => if not tasks.is_canceled() { failure.explain() }
-        CleanupError(cause) => Log.line("whylate: {cause}")
-        tasks.StopReport(cause) => if not tasks.is_canceled() {
-          Log.line("whylate: the start was abandoned: {cause.reason}")
-        }
-      }
-
-      none
-    }
-  })
-
-  if received is some(signal) {
-    Signals.exit_with_signal(signal)
-    return 1
-  }
-
-  starts = measured else return 1
+  starts = live.measure(services, options.start_count(), options.timing()) else return 1
   figures = summary.summarize(services, starts.map(each => copy each.startups), options.average())
   if options.save is some(file) {
     io.save(file.path(), Recording.of(listed, services, starts).encode()) catch e {
