@@ -1,16 +1,15 @@
-// Exits with 0 after a report, with 1 if a start failed, with 2 for a wrong option or file, with 3
-// if a start missed the goal, and with 101 if the report or the recording can't be written.
+// Reads the command line, gets starts from a live run or a recording, and prints their report.
 import cli
 import io
-import ./breakdown { Micros }
 import ./changes
+import ./exit_codes
 import ./exits
 import ./goal { Verdict }
 import ./live { StartCount }
-import ./plan { Plan }
+import ./plan { Plan, ServiceList }
 import ./readiness { Timing }
 import ./recording { Recording }
-import ./report
+import ./report { Basis }
 import ./start { Measurement }
 import ./summary { Average, Summary }
 
@@ -78,7 +77,7 @@ fn main() -> u8 {
   }
 
   options = cli.read<Options>("whylate") catch e { return cli.report(e) }
-  source = io.read(options.services.path()) catch e { return io.report(2, "whylate: {e}") }
+  source = io.read(options.services.path()) catch e { return refuse("{e}") }
   if options.replay { replay(source, options) } else { run_live(source, options) }
 }
 
@@ -110,67 +109,73 @@ fn run_live(source: [u8], options: Options) -> u8 {
     summary.summarize returned _ and Options.saves_over_list returned false
   }
 
-  listed = plan.parse(source) catch e { return io.report(2, "whylate: {options.services}: {e}") }
-  services = plan.number_services(listed) catch e {
-    return io.report(2, "whylate: {options.services}: {e}")
-  }
+  (listed, services) = read_list(source) catch e { return refuse("{options.services}: {e}") }
+  if options.saves_over_list() { return refuse("--save would overwrite the list") }
 
-  if options.saves_over_list() {
-    return io.report(2, "whylate: --save would overwrite the list")
-  }
-
-  starts = live.measure(services, options.start_count(), options.timing()) else return 1
+  starts = live.measure(services, options.start_count(), options.timing())
+    else return exit_codes.start_failed
   figures = summary.summarize(services, starts.map(each => copy each.startups), options.average())
-  if options.save is some(file) {
-    io.save(file.path(), Recording.of(listed, services, starts).encode()) catch e {
-      Log.line("whylate: the recording wasn't saved: {e}")
+  has_save_failed = options.save is some(file) and not save(file, listed, services, starts)
+  print_report(figures, :measurement, options, has_save_failed)
+}
 
-      // Unlike a print, this doesn't end the program with another code if the pipe is closed.
-      text = report.render(figures, verdict: options.verdict(figures))
-      io.write_stdout(text) catch lost { Log.line("whylate: {lost}") }
-      return 101
-    }
+fn read_list(source: [u8]) -> (ServiceList, Plan) {
+  listed = plan.parse(source)
+  services = plan.number_services(listed)
+  (listed, services)
+}
+
+// Returns false if the recording can't be saved, which it explains.
+fn save(file: cli.File, listed: ServiceList, services: Plan, starts: [Measurement]) -> Bool {
+  io.save(file.path(), Recording.of(listed, services, starts).encode()) catch e {
+    Log.line("whylate: the recording wasn't saved: {e}")
+    return false
   }
 
-  print_report(figures, options)
+  true
 }
 
 fn replay(source: [u8], options: Options) -> u8 {
   claim never uses programs
 
-  recorded = recording.parse(source) catch e {
-    return io.report(2, "whylate: {options.services}: {e}")
-  }
-
-  (figures, measured_time) = summarize_with_changes(recorded, options) catch e {
-    return io.report(2, "whylate: {e}")
-  }
-
+  recorded = recording.parse(source) catch e { return refuse("{options.services}: {e}") }
+  (figures, basis) = summarize_with_changes(recorded, options) catch e { return refuse("{e}") }
   for at, each in recorded.starts { each.warnings().log_again(at + 1) }
-  print_report(figures, options, measured_time)
+  print_report(figures, basis, options)
 }
 
-// If there are any changes, this also returns the screen's typical time without them.
-fn summarize_with_changes(recorded: Recording, options: Options) -> (Summary, Micros?) {
+fn summarize_with_changes(recorded: Recording, options: Options) -> (Summary, Basis) {
   wanted = changes.parse(recorded.list, options.cut, options.drop, options.add)
   average = options.average()
-  if wanted.is_empty() { return (recorded.summarize(average), none) }
-  (
-    wanted.applied_to(recorded).summarize(average),
-    recorded.summarize(average).screen_ready_at.typical,
-  )
+  if wanted.is_empty() { return (recorded.summarize(average), :measurement) }
+  predicted = wanted.applied_to(recorded).summarize(average)
+  (predicted, :prediction(recorded.summarize(average).screen_ready_at.typical))
 }
 
-// Returns the exit code.
-fn print_report(figures: Summary, options: Options, measured_time: Micros? = none) -> u8 {
+fn refuse(reason: LogLine) -> u8 { io.report(exit_codes.wrong_input, "whylate: {reason}") }
+
+// Returns the exit code. A failed save outranks a lost report, and that outranks a missed goal.
+fn print_report(
+  figures: Summary,
+  basis: Basis,
+  options: Options,
+  has_save_failed: Bool = false,
+) -> u8 {
   verdict = options.verdict(figures)
-  Console.print(report.render(figures, measured_time, verdict).trim_end())
-  if verdict?.is_met() else true { return 0 }
+  text = report.render(figures, basis, verdict)
+  if has_save_failed {
+    // Unlike a print, this doesn't end the program with another code if the pipe is closed.
+    io.write_stdout(text) catch lost { Log.line("whylate: {lost}") }
+    return exit_codes.not_written
+  }
+
+  Console.print(text.trim_end())
+  if verdict?.is_met() else true { return exit_codes.success }
 
   // Lost output only changes the exit code by itself if that's 0.
   if Stdout.flush() is :failed(cause) {
-    return io.report(101, "whylate: the report was lost: {cause}")
+    return io.report(exit_codes.not_written, "whylate: the report was lost: {cause}")
   }
 
-  3
+  exit_codes.goal_missed
 }

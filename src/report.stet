@@ -8,9 +8,11 @@ import ./summary { ServiceSummary, Summary }
 const micros_per_tenth = 100
 const bar_columns = 40
 
-// If the summary is a prediction, `measured_time` is the screen's typical time before the changes.
-pub fn render(summary: Summary, measured_time: Micros? = none, verdict: Verdict? = none) -> Text {
-  verb = if measured_time is none { "was" } else { "would be" }
+// What a summary is of. `measured_time` is the screen's typical time before the changes.
+pub type Basis = measurement | prediction(measured_time: Micros)
+
+pub fn render(summary: Summary, basis: Basis = :measurement, verdict: Verdict? = none) -> Text {
+  verb = if basis is :measurement { "was" } else { "would be" }
   var sections: List<Text> = [
     headline(summary, verb),
     chains(summary),
@@ -18,7 +20,7 @@ pub fn render(summary: Summary, measured_time: Micros? = none, verdict: Verdict?
     savings(summary),
     bars(summary),
   ]
-  if measured_time is some(measured) {
+  if basis is :prediction(measured) {
     sections.insert(0, prediction(summary.screen_ready_at.typical, measured))
   }
 
