@@ -10,9 +10,7 @@ pub data Verdict { goal: Micros, starts: Size, starts_met: Size, overruns: List<
 pub data Overrun { service: Text, excess: Micros }
 
 pub fn judge(figures: Summary, goal: Micros) -> Verdict {
-  claim if figures.screen_times.size == figures.starts {
-    result.is_met() == every time in figures.screen_times { time <= goal }
-  }
+  claim result.is_met() == every time in figures.screen_times { time <= goal }
 
   claim every row in figures.services {
     if row.longest_path is some(length) and length > goal {
@@ -24,7 +22,7 @@ pub fn judge(figures: Summary, goal: Micros) -> Verdict {
 
   Verdict {
     goal,
-    starts: figures.starts,
+    starts: figures.start_count(),
     starts_met: figures.screen_times.count(time => time <= goal),
     overruns: figures.services.filter_map(row => {
       length = try row.longest_path

@@ -38,15 +38,15 @@ fn prediction(predicted: Micros, measured: Micros) -> Text {
 fn headline(summary: Summary, verb: Str) -> Text {
   ready_at = summary.screen_ready_at
   opening = "{summary.screen} {verb} ready after {format_ms(ready_at.typical)} ms"
-  if summary.starts == 1 { return "{opening}.\n" }
+  if summary.start_count() == 1 { return "{opening}.\n" }
   range = "{format_ms(ready_at.least)} to {format_ms(ready_at.most)}"
-  "{opening} (the {summary.average.name} of {summary.starts} starts, from {range}).\n"
+  "{opening} (the {summary.average.name} of {summary.start_count()} starts, from {range}).\n"
 }
 
 fn chains(summary: Summary) -> Text {
   var text = ""
   for chain in summary.chains {
-    share = "{chain.starts} of {summary.starts.with_noun("start", "starts")}"
+    share = "{chain.starts} of {summary.start_count().with_noun("start", "starts")}"
     text += "Deciding chain in {share}: {chain.services.join(" -> ")}\n"
   }
 
@@ -81,7 +81,7 @@ fn savings(summary: Summary) -> Text {
   headings: List<Text> = ["on the chain", "least slack", "{average} slack", "{average} saving"]
   "Where to save (in ms; a saving is what the screen gains if that service alone takes no time)\n"
     + service_table(summary, headings, service => [
-      "{service.starts_on_chain} of {summary.starts}",
+      "{service.starts_on_chain} of {summary.start_count()}",
       service.slack.map(slack => format_ms(slack.least)) else "not needed",
       service.slack.map(slack => format_ms(slack.typical)) else "not needed",
       format_ms(service.direct_saving.typical),

@@ -13,12 +13,13 @@ pub type Average = mean | median
 pub data Summary {
   average: Average,
   screen: Text,
-  starts: Size,
   screen_ready_at: Spread,
   screen_times: List<Micros>,      // When it was ready in each start.
   chains: List<Chain>,             // The commonest is first.
   services: List<ServiceSummary>,  // They're in order of their typical ready times.
 }
+
+pub fn Summary.start_count(self) -> Size { @screen_times.size }
 
 pub data Chain { services: List<Text>, starts: Int }
 
@@ -124,7 +125,7 @@ fn analyze_each(plan: Plan, starts: [List<Breakdown>]) -> List<Analysis> {
 // Each start has a breakdown for each of the plan's services.
 pub fn summarize(plan: Plan, starts: [List<Breakdown>], average: Average) -> Summary {
   require starts.size > 0
-  claim result.starts == starts.size and result.average == average
+  claim result.start_count() == starts.size and result.average == average
   claim result.screen == plan.services[plan.prerequisites.screen].name
   claim result.screen_ready_at.is_of(
     analyze_each(plan, starts).map(start => start.timeline.screen_ready_at()),
@@ -155,7 +156,6 @@ pub fn summarize(plan: Plan, starts: [List<Breakdown>], average: Average) -> Sum
   Summary {
     average,
     screen: plan.services[plan.prerequisites.screen].name,
-    starts: starts.size,
     screen_ready_at: Spread.of(screen_times, average),
     screen_times,
     chains,

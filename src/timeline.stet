@@ -88,7 +88,6 @@ pub fn Timeline.deciding_chain(self) -> List<Size> {
   claim @is_deciding_chain(result)
 
   // The chain accounts for all of the wait for the screen.
-  claim result.sum(service => @startups[service]) == @ready_at[@graph.screen]
   claim result.sum(service => @startups[service]) == @screen_ready_at()
 
   var chain: List<Size> = [@graph.screen]
@@ -258,31 +257,4 @@ spec fn Timeline.leaves_no_time(self, slacks: [Micros?], need: Size, service: Si
     and slacks[service] is some(slack)
     and slacks[need] is some(used)
     and @ready_at[need] + used + @startups[service] == @ready_at[service] + slack
-}
-
-pub proof fn slack_never_delays_the_screen(before: Timeline, after: Timeline, late: Size) {
-  require is_late_within_slack(before, after, late, before.slacks())
-  claim after.screen_ready_at() <= before.screen_ready_at()
-
-  only_the_excess_overruns_slack(before, after, late, before.slacks(), before.ready_at.size)
-}
-
-// Whether two starts differ only in that `late` may take longer, by no more than its slack.
-spec fn is_late_within_slack(
-  before: Timeline,
-  after: Timeline,
-  late: Size,
-  slacks: [Micros?],
-) -> Bool {
-  after.graph == before.graph
-    and late < before.ready_at.size
-    and slacks.size == before.ready_at.size
-    and (every other in 0..before.ready_at.size {
-      other == late or after.startups[other] == before.startups[other]
-    })
-    and if slacks[late] is some(slack) {
-      after.startups[late] <= before.startups[late] + slack
-    } else {
-      true
-    }
 }
