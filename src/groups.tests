@@ -1,6 +1,5 @@
 import exec { FakeChildren, FakeExec, FakeStreams, Script, Scripts }
 import semaphore
-import sim
 import unix { Children, FakeProcess }
 import ./fake_machine
 import ./heartbeat { Beats, Heartbeat }

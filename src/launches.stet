@@ -30,8 +30,9 @@ pub fn Launch.drain(self) {
   reader.drain()
 }
 
-// A launch, with the process and the socket that it refers to. Dropping a Child, as a panic would,
-// kills its whole group and closes the pipe that its daemons print to.
+// A launch, with the process and the socket that it refers to. They're held here so that they
+// aren't dropped, as they would be by a panic. That would close the socket, kill the process's
+// whole group and close the pipe that its daemons print to.
 type OwnedLaunch { launch: Launch, child: exec.Child, socket: NotifySocket? }
 
 pub shared port Launched = Launches { keep, all, children, take_for_stopping }
